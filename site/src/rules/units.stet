@@ -1,0 +1,44 @@
+// Every amount is a whole number of the last digit that the page prints, so 3.5 L is kept as 35.
+// Nothing is rounded for display, which is why the figures on the screen add up exactly.
+
+pub table Unit         | symbol: Str | has_tenths: Bool {
+  litres               | " L"        | true
+  minutes              | " min"      | true
+  litres_a_minute      | " L/min"    | true
+  percent              | "%"         | false
+  watts                | " W"        | false
+  watt_hours           | " Wh"       | false
+  watt_hours_per_litre | " Wh/L"     | false
+}
+
+// The bare number, as it's typed in a field.
+pub fn Unit.digits(self, amount: Int) -> Text {
+  sign = if amount < 0 { "−" } else { "" }
+  size = amount.abs()
+  if @has_tenths { "{sign}{size / 10}.{size % 10}" } else { "{sign}{size}" }
+}
+
+pub fn Unit.show(self, amount: Int) -> Text { "{@digits(amount)}{@symbol}" }
+
+pub fn Unit.show_change(self, amount: Int) -> Text {
+  if amount > 0 { "+{@show(amount)}" } else { @show(amount) }
+}
+
+// Reads what someone typed. It refuses a number that's finer than the unit, and doesn't round it.
+pub fn Unit.parse(self, typed: Str) -> Int? {
+  text = typed.trim().replace(",", ".")
+  (whole_digits, decimals) = text.cut('.')
+  whole = if whole_digits.is_empty() and decimals is not none {
+    0
+  } else {
+    try whole_digits.parse_digits(10)
+  }
+
+  if not @has_tenths {
+    return if decimals is none { whole } else { none }
+  }
+
+  tenths = decimals else "0"
+  if tenths.size != 1 { return none }
+  (try whole.checked_mul(10)).checked_add(try tenths.parse_digits(10))
+}

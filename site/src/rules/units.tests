@@ -1,0 +1,25 @@
+test "an amount is printed to its last digit" {
+  expect Unit.litres.show(1805) == "180.5 L"
+  expect Unit.litres.show(-4) == "−0.4 L"
+  expect Unit.percent.show(90) == "90%"
+  expect Unit.watt_hours.show_change(120) == "+120 Wh"
+  expect Unit.watt_hours.show_change(-120) == "−120 Wh"
+  expect Unit.litres.show_change(0) == "0.0 L"
+}
+
+test "a number may be typed with a point, a comma or neither" {
+  expect Unit.minutes.parse(" 7 ") == 70
+  expect Unit.minutes.parse("7,5") == 75
+  expect Unit.minutes.parse(".5") == 5
+  expect Unit.watts.parse("1500") == 1500
+}
+
+test "what isn't a number in this unit is refused" {
+  expect Unit.minutes.parse(each("", ".", "soon", "-3", "7.25", "1.2.3", "9223372036854775807"))
+    is none
+  expect Unit.watts.parse(each("1,500", "1.5")) is none
+}
+
+test "what a field shows reads back" (unit: Unit, amount: u16) {
+  expect unit.parse(unit.digits(amount)) == Int(amount)
+}
