@@ -1,0 +1,69 @@
+// Follows the van through the whole round.
+import ./day { Day }
+import ./levels { at_departure }
+import ./visits { Visit, fits_the_van, is_safe, visit }
+
+pub fn forecast(day: Day) -> List<Visit> {
+  claim result.size == day.stops.size
+
+  // Each visit begins with what the one before it left.
+  claim every i in 0..result.size {
+    result[i] == visit(
+      day.rates,
+      if i == 0 { at_departure(day.rates) } else { result[i - 1].leaving },
+      day.stops[i],
+    )
+  }
+
+  // A dog is skipped exactly when it isn't safe with what she has on arriving.
+  claim every made in result {
+    made.is_skipped
+      == (made.stop.purpose is :dog(dog) and not is_safe(day.rates, made.arriving, dog))
+  }
+
+  // If she follows the forecast, nothing ever runs below empty or over full.
+  claim every made in result {
+    fits_the_van(day.rates, made.arriving) and fits_the_van(day.rates, made.leaving)
+  }
+
+  var made = List<Visit>(), levels = at_departure(day.rates)
+  for stop in day.stops {
+    next = visit(day.rates, levels, stop)
+    levels = next.leaving
+    made.push(next)
+  }
+
+  made
+}
+
+// Whatever comes later in the round, such as a refill of any kind, the first `count` visits have
+// the same levels and the same verdicts.
+pub proof fn later_stops_change_nothing_earlier(one: Day, other: Day, count: Size) {
+  require identical(one.rates, other.rates)
+  require count <= one.stops.size and count <= other.stops.size
+  require one.stops[..count] == other.stops[..count]
+  claim if forecast(one) returns these and forecast(other) returns those {
+    every i in 0..count { these[i] == those[i] }
+  }
+
+  if count > 0 { later_stops_change_nothing_earlier(one, other, count - 1) }
+}
+
+// The forecast if a refill stop were added at `position`.
+pub fn forecast_with_refill(day: Day, position: Size) -> List<Visit> {
+  require position <= day.stops.size
+
+  // A refill never rescues a dog that's earlier in the round.
+  claim if forecast(day) returns without {
+    every i in 0..position { result[i] == without[i] }
+  }
+
+  var trial = copy day
+  _ = trial.add_refill(position)
+  proof later_stops_change_nothing_earlier(day, trial, position)
+  forecast(trial)
+}
+
+pub fn count_safe(visits: [Visit]) -> Size {
+  visits.count(made => made.stop.is_dog() and not made.is_skipped)
+}

@@ -1,0 +1,75 @@
+// What happens at one stop, and whether its dog is safe to start.
+import ./levels { Levels, Resource }
+import ./rates { Rates }
+import ./stops { Dog, Stop }
+import ./usage
+
+pub data Visit {
+  stop: Stop,
+  // The levels as she sets off for this stop, as she gets there, and as she leaves it.
+  setting_off: Levels,
+  arriving: Levels,
+  leaving: Levels,
+  // A dog that isn't safe to start is skipped, and uses nothing.
+  is_skipped: Bool,
+}
+
+// One resource's part in the verdict on a dog.
+pub data Check { resource: Resource, available: Int, needed: Int, reserve: Int }
+
+pub fn Check.spare(self) -> Int { @available - @needed - @reserve }
+
+pub fn whole_groom(rates: Rates, dog: Dog) -> Levels {
+  usage.wash(rates, dog).plus(usage.rinse(rates, dog)).plus(usage.dry(rates, dog))
+}
+
+pub fn check(rates: Rates, arriving: Levels, dog: Dog, resource: Resource) -> Check {
+  Check {
+    resource,
+    available: arriving.available(rates, resource),
+    needed: whole_groom(rates, dog).get(resource).abs(),
+    reserve: rates.get(resource.reserve),
+  }
+}
+
+pub spec fn keeps_reserve(rates: Rates, levels: Levels) -> Bool {
+  levels.fresh >= rates.get(:fresh_reserve)
+    and levels.waste <= rates.get(:waste_tank) - rates.get(:waste_reserve)
+    and levels.battery >= rates.get(:battery_reserve)
+}
+
+pub spec fn fits_the_van(rates: Rates, levels: Levels) -> Bool {
+  0 <= levels.fresh <= rates.get(:fresh_tank)
+    and 0 <= levels.waste <= rates.get(:waste_tank)
+    and 0 <= levels.battery <= rates.get(:battery)
+}
+
+pub fn is_safe(rates: Rates, arriving: Levels, dog: Dog) -> Bool {
+  spec washed = arriving.plus(usage.wash(rates, dog))
+  spec rinsed = washed.plus(usage.rinse(rates, dog))
+  spec dried = rinsed.plus(usage.dry(rates, dog))
+
+  claim result == keeps_reserve(rates, dried)
+
+  // She's never left partway through a safe dog with no water, a full waste tank or no power.
+  claim if result {
+    keeps_reserve(rates, washed) and keeps_reserve(rates, rinsed)
+  }
+
+  Resource.all.all(resource => check(rates, arriving, dog, resource).spare() >= 0)
+}
+
+pub fn visit(rates: Rates, setting_off: Levels, stop: Stop) -> Visit {
+  claim if fits_the_van(rates, setting_off) {
+    fits_the_van(rates, result.arriving) and fits_the_van(rates, result.leaving)
+  }
+
+  arriving = setting_off.plus(usage.drive(rates, setting_off, stop.drive))
+  (change, is_skipped) = match stop.purpose {
+    :refill(service) => (usage.refill(rates, arriving, service), false)
+    :dog(dog) if is_safe(rates, arriving, dog) => (whole_groom(rates, dog), false)
+    :dog(_) => (Levels {}, true)
+  }
+
+  Visit { stop, setting_off, arriving, leaving: arriving.plus(change), is_skipped }
+}
