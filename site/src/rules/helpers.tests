@@ -1,0 +1,14 @@
+import ./day { Day, sample_day }
+import ./rates { Rate }
+import ./stops { Purpose, Wait }
+
+// The sample day, with generated rates and with more stops put anywhere in it.
+pub fn varied_day(rates: [(Rate, u16)], stops: [(u8, Wait, Purpose)]) -> Day {
+  var day = sample_day()
+  for (rate, pick) in rates {
+    day.rates.set(rate, rate.low + pick % (rate.high - rate.low + 1))
+  }
+
+  for (pick, drive, purpose) in stops { _ = day.add(pick % (day.stops.size + 1), drive, purpose) }
+  day
+}
