@@ -1,0 +1,7 @@
+.console { max-width: 1800px; margin: 0 auto; padding: 0 16px 24px }
+
+header { display: flex; align-items: center; gap: 6px; min-height: 56px }
+h1 { display: flex; flex: 1; align-items: center; gap: 10px; margin: 0; font-size: 17px }
+h1 :global(svg) { flex: none; width: 22px; height: 22px; color: var(--fresh) }
+
+main { display: grid; gap: 12px }

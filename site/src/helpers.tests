@@ -1,0 +1,3 @@
+import test_tabs { BrowserTab, css }
+
+pub fn gauges(tab: BrowserTab) -> List<Text> { tab.texts(css(".gauge strong")) }

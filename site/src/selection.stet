@@ -1,0 +1,27 @@
+// The point that's selected. The gauges read at that point.
+import ./plan
+import ./rules/levels { Resource }
+import ./rules/steps { Point }
+
+var point = Point { stop_id: none, phase: :departure }
+pub var resource = Resource.fresh
+
+// If the selected step has gone, this falls back on its stop's last step, or else the departure.
+pub live position = plan.steps.find_where(it => it.point() == @point)
+  else plan.steps.find_last_where(it => it.point().stop_id == @point.stop_id)
+  else 0
+
+pub live step = plan.steps[@position]
+
+pub fn select(chosen: Point, on_trace: Resource) {
+  @point = chosen
+  @resource = on_trace
+}
+
+pub fn move_by(count: Int) {
+  if plan.steps.get(@position + count) is some(next) { @point = next.point() }
+}
+
+pub fn change_trace_by(count: Int) {
+  if Resource.all.get(Int(@resource) + count) is some(next) { @resource = next }
+}

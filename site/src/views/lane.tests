@@ -1,0 +1,56 @@
+import test_tabs { css, open_tab }
+import ../helpers { gauges }
+
+with test_tabs
+
+test "the gauges read at the point that's selected" {
+  tab = open_tab("/")
+  tab.click("Battery at Start of the day")
+  expect gauges(tab) == ["140.0 L", "0.0 L", "5000 Wh"]
+  tab.click("Waste tank at Juno · Rinse")
+  expect gauges(tab) == ["64.3 L", "68.4 L", "4008 Wh"]
+  expect tab.texts(css(".capacity")) == ["of 140.0 L", "of 160.0 L", "of 5000 Wh"]
+  expect tab.attribute(css("[data-resource=fresh] .contents"), "style") == "height: 45.9%;"
+}
+
+test "a gauge says when its reading is only what would happen" {
+  tab = open_tab("/")
+  tab.click("Fresh water at Moose · Rinse")
+  expect gauges(tab) == ["−30.6 L", "154.1 L", "2603 Wh"]
+  expect tab.texts(css(".caution")) == ["would run out", "into the reserve", "if you started"]
+}
+
+test "each trace is drawn from its own levels, and runs flat past a skipped dog" {
+  tab = open_tab("/")
+
+  // Full is at 10 and empty at 90, but the water's scale reaches down to −30.6 L.
+  (resource, start, past_moose) = each(
+    ("fresh", "0.00,10.00", "54.17,52.25 66.67,52.25"),
+    ("waste", "0.00,90.00", "54.17,49.25 66.67,49.25"),
+    ("battery", "0.00,10.00", "54.17,37.46 66.67,37.46"),
+  )
+  course = tab.attribute(css("[data-resource={resource}] .course"), "points") else ""
+  expect course.starts_with(start) and course.contains(past_moose)
+}
+
+test "a dashed line is red only where it's inside the reserve" {
+  tab = open_tab("/")
+  expect tab.count(css("[data-resource=fresh] .what-if")) == 6
+  expect Resource.all.map(it => tab.count(css("[data-resource={it.name}] .what-if.alarm")))
+    == [4, 2, 0]
+}
+
+test "the waste reserve is at the top of its tank, and the battery's at the bottom" {
+  tab = open_tab("/")
+  expect tab.texts(css(".reserve")) == ["reserve 15.0 L", "reserve 10.0 L", "reserve 500 Wh"]
+  expect tab.attribute(css("[data-resource=waste] .reserve"), "style") == "top: 10%; height: 5%;"
+  expect tab.attribute(css("[data-resource=battery] .reserve"), "style") == "top: 82%; height: 8%;"
+}
+
+test "the arrow keys move along a trace and between traces, and stop at the ends" {
+  tab = open_tab("/")
+  tab.click("Fresh water at Start of the day")
+  for key in ["left", "up", "right", "right", "down"] { tab.press(key) }
+  expect tab.is_focused("Waste tank at Biscuit · Wash")
+  expect gauges(tab) == ["132.3 L", "7.0 L", "4934 Wh"]
+}
