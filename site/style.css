@@ -30,6 +30,11 @@ html, body { background: var(--night); color: var(--ink) }
 [data-resource="waste"] { --hue: var(--waste) }
 [data-resource="battery"] { --hue: var(--battery) }
 
+[data-tone="safe"] { --tone: var(--safe) }
+[data-tone="tight"] { --tone: var(--tight) }
+[data-tone="short"] { --tone: var(--short) }
+[data-tone="neutral"] { --tone: var(--fresh) }
+
 .panel {
   min-width: 0;
   border: 1px solid var(--rule);

@@ -1,3 +1,21 @@
-import test_tabs { BrowserTab, css }
+import json
+import test_tabs { BrowserTab, css, open_blank_tab }
+import ./rules/day { Day, sample_day }
+import ./rules/rates { Amount, Rate }
+
+pub fn open_day(day: Day) -> BrowserTab {
+  tab = open_blank_tab()
+  tab.store(:local, "day", json.encode(day))
+  tab.visit("/")
+  tab
+}
+
+pub fn open_sample_with(rates: [(Rate, Amount)]) -> BrowserTab {
+  var day = sample_day()
+  for (rate, amount) in rates { day.rates.set(rate, amount) }
+  open_day(day)
+}
 
 pub fn gauges(tab: BrowserTab) -> List<Text> { tab.texts(css(".gauge strong")) }
+
+pub fn headline(tab: BrowserTab) -> Text { tab.texts(css(".verdict h2")).join("") }

@@ -3,8 +3,9 @@ import ./plan
 import ./rules/levels { Resource }
 import ./rules/steps { Point }
 
-var point = Point { stop_id: none, phase: :departure }
-pub var resource = Resource.fresh
+// The page opens at the moment when the day first goes wrong.
+var point = plan.first_trouble?.step.point() else Point { stop_id: none, phase: :departure }
+pub var resource = plan.first_trouble?.resource else Resource.fresh
 
 // If the selected step has gone, this falls back on its stop's last step, or else the departure.
 pub live position = plan.steps.find_where(it => it.point() == @point)

@@ -1,0 +1,43 @@
+// The answer to the day's question: which is the first dog that she couldn't finish?
+import ../plan
+import ../rules/forecast { count_safe }
+import ../rules/trouble { checks }
+import ../rules/units { Unit }
+import ./wording { Tone, describe_shortfall, describe_trouble, tone_of }
+
+pub view Verdict() {
+  live dogs = plan.today.stops.count(stop => stop.is_dog())
+  live tone = if @dogs == 0 { Tone.neutral } else { tone_of(plan.first_trouble) }
+
+  <section class="verdict panel" data-tone={@tone} aria-label="Verdict">
+    <p class="score">
+      <strong class="figure">"{count_safe(plan.visits)}/{@dogs}"</strong>
+      <span class="eyebrow">"dogs safe"</span>
+    </p>
+    <div class="words" role="status">
+      if plan.first_skipped is some(visit) and plan.first_trouble is some(trouble) {
+        finish = if trouble.runs_out { "finish" } else { "safely finish" }
+        <h2><em>{visit.stop.name()}</em>" is the first dog you couldn't {finish}"</h2>
+        <p>"{describe_trouble(trouble)} {describe_shortfall(checks(plan.today.rates, visit))}"</p>
+      } else if @dogs == 0 {
+        <h2>"No dogs are booked yet"</h2>
+        <p>
+          "Add today's dogs in the order that you'll visit them, and see whether the van will last."
+        </p>
+      } else {
+        <AllSafe/>
+      }
+    </div>
+  </section>
+}
+
+view AllSafe() {
+  end = plan.steps.last()?.after else return
+
+  <h2>"You can finish " <em>"every dog"</em> " and keep your reserve"</h2>
+  <p>
+    "The round ends with {Unit.litres.show(end.fresh)} of fresh water, "
+    "{Unit.litres.show(end.waste)} in the waste tank "
+    "and {Unit.watt_hours.show(end.battery)} in the battery."
+  </p>
+}
