@@ -4,4 +4,8 @@ header { display: flex; align-items: center; gap: 6px; min-height: 56px }
 h1 { display: flex; flex: 1; align-items: center; gap: 10px; margin: 0; font-size: 17px }
 h1 :global(svg) { flex: none; width: 22px; height: 22px; color: var(--fresh) }
 
-main { display: grid; gap: 12px }
+main { display: grid; grid-template-columns: minmax(0, 1fr); align-items: start; gap: 12px }
+
+@media screen and (width >= 1100px) {
+  main { grid-template: auto auto 1fr / minmax(0, 1fr) clamp(340px, 26vw, 420px) }
+}

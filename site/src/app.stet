@@ -1,15 +1,61 @@
 import icons { Icon }
+import widgets/shortcuts
+import widgets/toasts
+import widgets/tooltips
+import ./plan
 import ./views/board { Board }
+import ./views/inspector { Inspector }
 import ./views/verdict { Verdict }
 
+type Shortcut = undo | redo
+
+const commands = [
+  shortcuts.Command { id: Shortcut.undo, label: "Undo", keys: "mod+z" },
+  shortcuts.Command { id: Shortcut.redo, label: "Redo", keys: "mod+shift+z" },
+]
+
 view Page() {
-  <div class="console">
-    <header>
-      <h1><Icon name={icons.shower_head}/>"Grooming Van Water Budget"</h1>
-    </header>
+  var listener = shortcuts.Listener()
+
+  fn run_shortcut(event: KeyEvent) {
+    match @listener.press(event, commands) else return {
+      :undo => plan.go_back()
+      :redo => plan.go_forward()
+    }
+  }
+
+  <div class="console" on.keydown={run_shortcut(event)}>
+    <Toolbar/>
     <main>
       <Verdict/>
       <Board/>
+      <Inspector/>
     </main>
+    <toasts.ToastList/>
+    <tooltips.Tooltips/>
   </div>
+}
+
+view Toolbar() {
+  <header>
+    <h1><Icon name={icons.shower_head}/>"Grooming Van Water Budget"</h1>
+    <button
+      class="ghost icon"
+      aria-label="Undo"
+      data-tip="Undo"
+      disabled={not plan.can_undo}
+      on.click={plan.go_back()}
+    >
+      <Icon name={icons.undo_2}/>
+    </button>
+    <button
+      class="ghost icon"
+      aria-label="Redo"
+      data-tip="Redo"
+      disabled={not plan.can_redo}
+      on.click={plan.go_forward()}
+    >
+      <Icon name={icons.redo_2}/>
+    </button>
+  </header>
 }

@@ -1,11 +1,18 @@
 // The day that's being planned, and all that follows from it.
 import storage
-import ./rules/day { sample_day }
+import extra/undo { History }
+import ./rules/day { Day, sample_day }
 import ./rules/forecast { forecast }
+import ./rules/rates { Amount, Rate }
 import ./rules/steps { all_steps }
 import ./rules/trouble { trouble_at }
 
-live store = storage.slot("day", sample_day())
+var history = History<Day>.new()
+
+// Whether a drag has already made its step in the history.
+var is_mid_gesture = false
+
+live store = storage.slot("day", sample_day(), on.outside_change: forget_history())
 
 pub live today = @store.value
 pub live steps = all_steps(@today)
@@ -16,4 +23,38 @@ pub live first_trouble = if @first_skipped is some(visit) {
   trouble_at(@today.rates, @steps, visit.stop.id)
 } else {
   none
+}
+
+pub live can_undo = @history.can_undo()
+pub live can_redo = @history.can_redo()
+
+pub fn set_rate(rate: Rate, amount: Amount) { adjust(it => it.rates.set(rate, amount)) }
+
+// All the adjustments up to the next `end_gesture` are undone together.
+fn adjust(make_change: pure fn(edit Day)) {
+  before = copy @today
+  @store.change(make_change)
+  if @today == before or @is_mid_gesture { return }
+  @history.record(before)
+  @is_mid_gesture = true
+}
+
+pub fn end_gesture() { @is_mid_gesture = false }
+
+pub fn go_back() {
+  var restored = copy @today
+  if @history.undo(edit restored) { @store.set(restored) }
+  end_gesture()
+}
+
+pub fn go_forward() {
+  var restored = copy @today
+  if @history.redo(edit restored) { @store.set(restored) }
+  end_gesture()
+}
+
+// Once another tab has changed the day, an undo here would erase that tab's work.
+fn forget_history() {
+  @history.clear()
+  end_gesture()
 }
