@@ -1,0 +1,76 @@
+// One line of arithmetic, kept as data so that it can be both shown and checked.
+import ./rates { Rate }
+import ./steps { Phase }
+import ./units { Unit }
+
+// Where a figure comes from, which decides whether it's shown with a slider or as a link.
+pub type Source =
+  | worked_out
+  | rate(Rate)
+  | rinse_time
+  | drive_time
+  | plug_time
+  | step_before
+  | step_of_this_stop(Phase)
+
+pub data Term { label: Text, unit: Unit, amount: Int, source: Source = :worked_out }
+
+pub table Operator | symbol: Str {
+  plus             | "+"
+  minus            | "−"
+  times            | "×"
+  over             | "÷"
+  up_to            | "up to"
+}
+
+// The operators apply from left to right.
+pub data Formula { first: Term, rest: List<(Operator, Term)> = [] }
+
+pub data Equation { answer: Term, formula: Formula }
+
+pub fn Formula.new(take first: Term) -> Formula { Formula { first } }
+
+pub fn Formula.then(take self, operator: Operator, take term: Term) -> Formula {
+  @rest.push((operator, term))
+  self
+}
+
+pub fn Formula.gives(take self, label: Str, unit: Unit, amount: Int) -> Equation {
+  Equation { answer: Term { label, unit, amount }, formula: self }
+}
+
+pub fn Formula.terms(self) -> List<Term> { [@first] + @rest.map(((_, term)) => term) }
+
+data Fraction { top: Int, bottom: Int }
+
+fn Term.exactly(self) -> Fraction {
+  Fraction {
+    top: @amount,
+    bottom: if @unit == :percent { 100 } else if @unit.has_tenths { 10 } else { 1 },
+  }
+}
+
+fn Fraction.apply(self, operator: Operator, other: Fraction) -> Fraction {
+  (left, right, bottom) = (@top * other.bottom, other.top * @bottom, @bottom * other.bottom)
+  match operator {
+    :plus => Fraction { top: left + right, bottom }
+    :minus => Fraction { top: left - right, bottom }
+    :times => Fraction { top: @top * other.top, bottom }
+    :over => Fraction { top: left, bottom: right }
+    :up_to => Fraction { top: min(left, right), bottom }
+  }
+}
+
+pub type Rounding = exact | up | down
+
+// How the answer differs from the formula's true value. The answer comes from the forecast and not
+// from the formula, so this panics if they differ by more than rounding, sooner than show a false
+// sum.
+pub fn Equation.rounding(self) -> Rounding {
+  var value = @formula.first.exactly()
+  for (operator, term) in @formula.rest { value = value.apply(operator, term.exactly()) }
+
+  excess = @answer.amount * value.bottom - value.top * @answer.exactly().bottom
+  if excess.abs() >= value.bottom { panic("an equation doesn't add up") }
+  if excess > 0 { :up } else if excess < 0 { :down } else { :exact }
+}
