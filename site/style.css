@@ -52,3 +52,7 @@ html, body { background: var(--night); color: var(--ink) }
 }
 
 .figure { font-family: var(--readout); white-space: nowrap }
+.note { margin: 0; color: var(--quiet); font-size: 12px }
+
+.block { display: grid; gap: 4px; padding: 10px 12px; border-radius: 10px; background: var(--raised) }
+.block > .eyebrow { margin-bottom: 4px }

@@ -5,6 +5,7 @@ import ./rules/day { Day, sample_day }
 import ./rules/forecast { forecast }
 import ./rules/rates { Amount, Rate }
 import ./rules/steps { all_steps }
+import ./rules/stops { RinseTime, Wait }
 import ./rules/trouble { trouble_at }
 
 var history = History<Day>.new()
@@ -29,6 +30,32 @@ pub live can_undo = @history.can_undo()
 pub live can_redo = @history.can_redo()
 
 pub fn set_rate(rate: Rate, amount: Amount) { adjust(it => it.rates.set(rate, amount)) }
+
+pub fn set_own_rinse(id: Int, time: RinseTime) {
+  adjust(it => if it.position_of(id) is some(at) { it.set_own_rinse(at, time) })
+}
+
+pub fn use_usual_rinse(id: Int) {
+  change(it => if it.position_of(id) is some(at) { it.set_own_rinse(at, none) })
+}
+
+pub fn set_drive(id: Int, time: Wait) {
+  adjust(it => if it.position_of(id) is some(at) { it.stops[at].drive = time })
+}
+
+pub fn set_plugged_in(id: Int, time: Wait) {
+  adjust(it => {
+    at = it.position_of(id) else return
+    if edit it.stops[at].purpose is :refill(service) { service.plugged_in = time }
+  })
+}
+
+// Makes a change that's undone by itself.
+fn change(make_change: pure fn(edit Day)) {
+  end_gesture()
+  adjust(make_change)
+  end_gesture()
+}
 
 // All the adjustments up to the next `end_gesture` are undone together.
 fn adjust(make_change: pure fn(edit Day)) {

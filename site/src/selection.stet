@@ -1,7 +1,14 @@
-// The point that's selected. The gauges read at that point.
+// The point that's selected, where the gauges read, and what the inspector shows about it.
 import ./plan
 import ./rules/levels { Resource }
 import ./rules/steps { Point }
+
+pub table Pane | label: Str {
+  arithmetic   | "Arithmetic"
+  assumptions  | "Assumptions"
+}
+
+pub var pane = Pane.arithmetic
 
 // The page opens at the moment when the day first goes wrong.
 var point = plan.first_trouble?.step.point() else Point { stop_id: none, phase: :departure }
@@ -17,7 +24,10 @@ pub live step = plan.steps[@position]
 pub fn select(chosen: Point, on_trace: Resource) {
   @point = chosen
   @resource = on_trace
+  @pane = :arithmetic
 }
+
+pub fn show(chosen: Pane) { @pane = chosen }
 
 pub fn move_by(count: Int) {
   if plan.steps.get(@position + count) is some(next) { @point = next.point() }

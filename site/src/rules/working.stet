@@ -137,11 +137,14 @@ fn Sheet.wash_time(self, dog: Dog) -> (Term, Equation) {
 
 // Her usual figure is still shown when a dog has its own, so that she can see that it's untouched.
 fn Sheet.rinse_time(self, dog: Dog) -> (Term, Equation) {
-  is_own = dog.own_rinse is not none
-  label = if is_own { "This dog's own time" } else { "Rinse time" }
-  usual_label = if is_own { "Usual rinse time, not used" } else { label }
+  usual_label = if dog.own_rinse is none { "Rinse time" } else { "Usual time, unused" }
+  time = Term {
+    label: "Rinse time",
+    unit: :minutes,
+    amount: usage.rinse_time(@rates, dog),
+    source: :rinse_time,
+  }
 
-  time = Term { label, unit: :minutes, amount: usage.rinse_time(@rates, dog), source: :rinse_time }
   usual = usage.usual_rinse_time(@rates, dog)
   (time, @scaled_for(dog, dog.coat.rinse).gives(usual_label, :minutes, usual))
 }

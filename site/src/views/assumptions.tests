@@ -1,10 +1,16 @@
-import test_tabs { css, open_tab }
+import test_tabs { BrowserTab, css, open_tab }
 import ../helpers { gauges, headline }
 
 with test_tabs
 
-test "the first dog she couldn't finish changes with the sprayer's flow" {
+fn open_assumptions() -> BrowserTab {
   tab = open_tab("/")
+  tab.click("Assumptions")
+  tab
+}
+
+test "the first dog she couldn't finish changes with the sprayer's flow" {
+  tab = open_assumptions()
   tab.type("Sprayer flow", "60")
   expect headline(tab) == "Juno is the first dog you couldn't safely finish"
   tab.type("Sprayer flow", "25")
@@ -13,7 +19,7 @@ test "the first dog she couldn't finish changes with the sprayer's flow" {
 }
 
 test "every rate has a slider that reaches both its ends" {
-  tab = open_tab("/")
+  tab = open_assumptions()
   for rate in Rate.all {
     for end in [rate.high, rate.low] {
       tab.type(rate.label, "{end}")
@@ -23,7 +29,7 @@ test "every rate has a slider that reaches both its ends" {
 }
 
 test "the verdict follows a drag before it's let go, and one undo takes back the whole drag" {
-  tab = open_tab("/")
+  tab = open_assumptions()
   tab.point_at("Sprayer flow", 80.0, 12.0)
   tab.pointer_down()
   for x in [120.0, 60.0, 20.0] { tab.point_at("Sprayer flow", x, 12.0) }
@@ -36,7 +42,7 @@ test "the verdict follows a drag before it's let go, and one undo takes back the
 }
 
 test "a typed figure is used, and outlasts a reload" {
-  tab = open_tab("/")
+  tab = open_assumptions()
   tab.type("Fresh tank size, typed", "150.5")
   tab.press("enter")
   tab.reload()
@@ -44,7 +50,7 @@ test "a typed figure is used, and outlasts a reload" {
 }
 
 test "a figure that can't be used is put back, with the reason" {
-  tab = open_tab("/")
+  tab = open_assumptions()
   tab.type("Sprayer flow, typed", each("", "fast", "0", "12.1", "3.55"))
   tab.press("enter")
   expect tab.has_text(css(".toast"), "from 0.5 to 12.0 L/min")
@@ -52,8 +58,8 @@ test "a figure that can't be used is put back, with the reason" {
 }
 
 test "two tabs keep each other's changes, and neither can undo the other's" {
-  one = open_tab("/")
-  other = open_tab("/")
+  one = open_assumptions()
+  other = open_assumptions()
   one.type("Sprayer flow", "20")
   other.type("Dryer power", "1000")
   expect one.value("Dryer power") == "1000" and other.value("Sprayer flow") == "20"
