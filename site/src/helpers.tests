@@ -19,3 +19,7 @@ pub fn open_sample_with(rates: [(Rate, Amount)]) -> BrowserTab {
 pub fn gauges(tab: BrowserTab) -> List<Text> { tab.texts(css(".gauge strong")) }
 
 pub fn headline(tab: BrowserTab) -> Text { tab.texts(css(".verdict h2")).join("") }
+
+pub fn names(tab: BrowserTab) -> List<Text> { tab.texts(css(".stop strong")) }
+
+pub fn card(name: Str) -> Text { css(".stop strong", text: name) }

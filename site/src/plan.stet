@@ -1,5 +1,6 @@
 // The day that's being planned, and all that follows from it.
 import storage
+import extra/sortable { Move }
 import extra/undo { History }
 import ./rules/day { Day, sample_day }
 import ./rules/forecast { forecast }
@@ -49,6 +50,8 @@ pub fn set_plugged_in(id: Int, time: Wait) {
     if edit it.stops[at].purpose is :refill(service) { service.plugged_in = time }
   })
 }
+
+pub fn move_stop(move: Move<Int>) { change(it => move.apply(edit it.stops, stop => stop.id)) }
 
 // Makes a change that's undone by itself.
 fn change(make_change: pure fn(edit Day)) {

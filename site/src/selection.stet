@@ -2,6 +2,7 @@
 import ./plan
 import ./rules/levels { Resource }
 import ./rules/steps { Point }
+import ./rules/trouble { trouble_at }
 
 pub table Pane | label: Str {
   arithmetic   | "Arithmetic"
@@ -25,6 +26,15 @@ pub fn select(chosen: Point, on_trace: Resource) {
   @point = chosen
   @resource = on_trace
   @pane = :arithmetic
+}
+
+// Goes to where this stop goes wrong, or else to its end.
+pub fn select_stop(id: Int) {
+  if trouble_at(plan.today.rates, plan.steps, id) is some(trouble) {
+    (@point, @resource) = (trouble.step.point(), trouble.resource)
+  } else if plan.steps.last_where(it => it.point().stop_id == id) is some(last) {
+    @point = last.point()
+  }
 }
 
 pub fn show(chosen: Pane) { @pane = chosen }

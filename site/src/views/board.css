@@ -12,6 +12,11 @@
 .board :global(.board-side) { position: sticky; left: 0; z-index: 4; background: var(--panel) }
 .lanes { display: contents }
 
+.corner { display: flex; flex-direction: column; gap: 10px; padding: 14px 4px 10px 14px }
+h2 { margin: 0; font-size: 17px }
+.moment { display: grid; margin: auto 0 0; font-size: 13px }
+.moment span { overflow: hidden; text-overflow: ellipsis; white-space: nowrap }
+
 .axis { display: flex; margin: 0 var(--inset); padding: 2px 0 8px; color: var(--quiet) }
 .axis span { display: grid; flex: 1; place-items: center }
 .axis [data-phase="refill"] { flex: 3 }

@@ -4,12 +4,15 @@ import ../plan
 import ../rules/levels { Resource }
 import ../rules/steps { Phase }
 import ../selection
+import ./cards { Cards }
 import ./lane { Lane }
 
 pub view Board() {
   <section class="panel" aria-label="Today's round">
     <div class="scroller">
       <div class="board" style.--stops="{plan.today.stops.size}">
+        <Corner/>
+        <Cards/>
         <div class="lanes" on.keydown={move_selection(event)}>
           for resource in Resource.all { <Lane resource={resource}/> }
         </div>
@@ -31,6 +34,16 @@ fn move_selection(event: KeyEvent) {
 
   event.prevent_default()
   Window.focus("selected-point")
+}
+
+view Corner() {
+  <div class="corner board-side">
+    <h2>"Today's round"</h2>
+    <p class="moment">
+      <span class="eyebrow">"Gauges at"</span>
+      <span>{selection.step.title()}</span>
+    </p>
+  </div>
 }
 
 view Axis() {

@@ -19,6 +19,10 @@ table mishap(resource: Resource, runs_out: Bool) -> Str {
   :battery | false => "You'd be into your battery reserve"
 }
 
+pub fn short_reason(trouble: Trouble) -> Text {
+  "{if trouble.runs_out { "out of" } else { "low on" }} {supply(trouble.resource)}"
+}
+
 pub table supply(resource: Resource) -> Str {
   :fresh   => "water"
   :waste   => "waste room"

@@ -1,0 +1,66 @@
+// The stops of the round, each above its part of the traces.
+import extra/sortable { Sortable }
+import ../plan
+import ../rules/stops { Dog, Stop }
+import ../rules/trouble { trouble_at }
+import ../selection
+import ./portrait { Portrait }
+import ./wording { short_reason, tone_of }
+
+pub view Cards() {
+  <div class="cards">
+    <Sortable
+      items={plan.visits}
+      id={visit => visit.stop.id}
+      name={visit => visit.stop.name()}
+      label="Stops"
+      flow={:across}
+      on.move={plan.move_stop(value)}
+    >
+      view row(visit) {
+        if visit.stop.purpose is :dog(dog) {
+          <DogCard stop={visit.stop} dog={dog} is_safe={not visit.is_skipped}/>
+        }
+      }
+    </Sortable>
+  </div>
+}
+
+view DogCard(stop: Stop, dog: Dog, is_safe: Bool) {
+  live trouble = trouble_at(plan.today.rates, plan.steps, stop.id)
+
+  <Card stop={stop} data-tone={tone_of(@trouble)}>
+    <Portrait dog={dog}/>
+    <strong>{dog.name}</strong>
+    <small class="traits">"{dog.size.label}, {dog.dirt.name}" <br/> "{dog.coat.name} coat"</small>
+    <span class="outcome">
+      if is_safe { "Safe to start" } else { "Don't start" }
+    </span>
+    <small class="reason">
+      if @trouble is some(trouble) { {short_reason(trouble)} } else { <Proviso stop={stop}/> }
+    </small>
+  </Card>
+}
+
+// A dog's verdict counts on her having skipped the unsafe dogs before it.
+view Proviso(stop: Stop) {
+  position = plan.today.position_of(stop.id) else return
+  skipped = plan.visits[..position].filter(visit => visit.is_skipped)
+
+  match skipped {
+    [] => {}
+    [only] => "if you skip {only.stop.name()}"
+    else => "if you skip {skipped.size} dogs"
+  }
+}
+
+view Card(stop: Stop, children: view(), ...button) {
+  <button
+    class="stop plain"
+    aria-current={selection.step.point().stop_id == stop.id}
+    on.click={selection.select_stop(stop.id)}
+    ...
+  >
+    children()
+  </button>
+}
