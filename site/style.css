@@ -56,3 +56,7 @@ html, body { background: var(--night); color: var(--ink) }
 
 .block { display: grid; gap: 4px; padding: 10px 12px; border-radius: 10px; background: var(--raised) }
 .block > .eyebrow { margin-bottom: 4px }
+
+.segmented { display: flex; width: 100%; background: var(--night) }
+.segmented button { flex: 1; padding-inline: 4px }
+.segmented [aria-pressed="true"] { background: var(--rule); color: var(--hue, var(--ink)) }

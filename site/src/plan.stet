@@ -6,7 +6,7 @@ import ./rules/day { Day, sample_day }
 import ./rules/forecast { forecast }
 import ./rules/rates { Amount, Rate }
 import ./rules/steps { all_steps }
-import ./rules/stops { RinseTime, Wait }
+import ./rules/stops { Purpose, RinseTime, Wait }
 import ./rules/trouble { trouble_at }
 
 var history = History<Day>.new()
@@ -50,6 +50,12 @@ pub fn set_plugged_in(id: Int, time: Wait) {
     if edit it.stops[at].purpose is :refill(service) { service.plugged_in = time }
   })
 }
+
+pub fn set_purpose(id: Int, purpose: Purpose) {
+  change(it => if it.position_of(id) is some(at) { it.stops[at].purpose = purpose })
+}
+
+pub fn remove_stop(id: Int) { change(it => it.stops.retain(stop => stop.id != id)) }
 
 pub fn move_stop(move: Move<Int>) { change(it => move.apply(edit it.stops, stop => stop.id)) }
 

@@ -6,6 +6,7 @@ import ./rules/trouble { trouble_at }
 
 pub table Pane | label: Str {
   arithmetic   | "Arithmetic"
+  stop         | "This stop"
   assumptions  | "Assumptions"
 }
 
@@ -30,6 +31,7 @@ pub fn select(chosen: Point, on_trace: Resource) {
 
 // Goes to where this stop goes wrong, or else to its end.
 pub fn select_stop(id: Int) {
+  @pane = :stop
   if trouble_at(plan.today.rates, plan.steps, id) is some(trouble) {
     (@point, @resource) = (trouble.step.point(), trouble.resource)
   } else if plan.steps.last_where(it => it.point().stop_id == id) is some(last) {

@@ -1,5 +1,5 @@
 // One line of arithmetic, kept as data so that it can be both shown and checked.
-import ./rates { Rate }
+import ./rates { Rate, Rates }
 import ./steps { Phase }
 import ./units { Unit }
 
@@ -14,6 +14,10 @@ pub type Source =
   | step_of_this_stop(Phase)
 
 pub data Term { label: Text, unit: Unit, amount: Int, source: Source = :worked_out }
+
+pub fn rate_term(rates: Rates, rate: Rate) -> Term {
+  Term { label: rate.label, unit: rate.unit, amount: rates.get(rate), source: :rate(rate) }
+}
 
 pub table Operator | symbol: Str {
   plus             | "+"

@@ -2,7 +2,7 @@
 import ./day { Day }
 import ./levels { Levels, at_departure }
 import ./rates { Rates }
-import ./stops { Stop }
+import ./stops { Dog, Stop }
 import ./usage
 import ./visits { Visit, visit, whole_groom }
 
@@ -33,6 +33,14 @@ pub fn Step.is_what_if(self) -> Bool {
 pub fn Step.title(self) -> Text {
   made = @visit else return @phase.label
   "{made.stop.name()} · {@phase.label}"
+}
+
+pub fn grooming_changes(rates: Rates, dog: Dog) -> List<(Phase, Levels)> {
+  [
+    (:wash, usage.wash(rates, dog)),
+    (:rinse, usage.rinse(rates, dog)),
+    (:dry, usage.dry(rates, dog)),
+  ]
 }
 
 // A skipped dog keeps its wash, rinse and blow-dry, so that she can see where they go wrong. One

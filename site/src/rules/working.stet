@@ -1,9 +1,9 @@
 // Explains one gauge's reading at one step. The first equation gives the reading, and those after
 // it give each figure that was used on the way, down to her own assumptions.
-import ./equations { Equation, Formula, Operator, Term }
+import ./equations { Equation, Formula, Operator, Term, rate_term }
 import ./levels { Resource }
 import ./rates { Rate, Rates }
-import ./steps { Phase, Step }
+import ./steps { Step, grooming_changes }
 import ./stops { Dog, Refill, Wait }
 import ./usage
 
@@ -25,9 +25,7 @@ data Sheet { rates: Rates, step: Step, resource: Resource }
 
 const an_hour = Term { label: "In an hour", unit: :minutes, amount: 600 }
 
-fn Sheet.rate(self, rate: Rate) -> Term {
-  Term { label: rate.label, unit: rate.unit, amount: @rates.get(rate), source: :rate(rate) }
-}
+fn Sheet.rate(self, rate: Rate) -> Term { rate_term(@rates, rate) }
 
 fn Sheet.before(self) -> Term {
   amount = @step.before().get(@resource)
@@ -158,14 +156,8 @@ fn Sheet.dry(self, dog: Dog) -> List<Equation> {
 }
 
 fn Sheet.skip(self, dog: Dog) -> List<Equation> {
-  undone = [
-    (Phase.wash, usage.wash(@rates, dog)),
-    (Phase.rinse, usage.rinse(@rates, dog)),
-    (Phase.dry, usage.dry(@rates, dog)),
-  ]
-
   var formula = Formula(@before())
-  for (phase, change) in undone {
+  for (phase, change) in grooming_changes(@rates, dog) {
     amount = change.get(@resource)
     if amount == 0 { continue }
     term = Term {

@@ -1,13 +1,10 @@
-// The working behind the selected point. Each assumption in it is a slider.
+// The working behind the selected point.
 import icons { Icon }
 import ../plan
-import ../rules/equations { Equation, Term }
 import ../rules/levels { Resource }
-import ../rules/steps { Point }
 import ../rules/working { working }
 import ../selection
-import ./slider { RateSlider }
-import ./stop_sliders { DriveSlider, PlugSlider, RinseSlider }
+import ./sum { Sum }
 
 pub view Arithmetic() {
   live equations = working(plan.today.rates, selection.step, selection.resource)
@@ -29,7 +26,7 @@ pub view Arithmetic() {
     data-resource={selection.resource}
     key={(selection.step.point(), selection.resource)}
   >
-    for i, equation in @equations key i { <Sum equation={equation}/> }
+    for i, equation in @equations key i { <Sum equation={equation} resource={selection.resource}/> }
   </div>
   <Remark/>
 }
@@ -69,54 +66,4 @@ view Remark() {
   } else if selection.step.change.get(selection.resource) == 0 {
     <p class="note">"This step doesn't move this gauge."</p>
   }
-}
-
-view Sum(equation: Equation) {
-  live answer = equation.answer
-  live rounding = equation.rounding()
-
-  <section class="sum">
-    <h3>
-      <span>
-        {@answer.label}
-        if @rounding != :exact { <small>" rounded {@rounding.name}"</small> }
-      </span>
-      <strong class="figure">{@answer.unit.show(@answer.amount)}</strong>
-    </h3>
-    <Line symbol="=" term={equation.formula.first}/>
-    for i, (operator, term) in equation.formula.rest key i {
-      <Line symbol={operator.symbol} term={term}/>
-    }
-  </section>
-}
-
-view Line(symbol: Str, term: Term) {
-  live stop = selection.step.visit?.stop
-
-  <div class="line">
-    <span class="operator">{symbol}</span>
-    match term.source {
-      :rate(rate) => <RateSlider rate={rate}/>
-      :rinse_time => if @stop is some(stop) { <RinseSlider stop={stop}/> }
-      :drive_time => if @stop is some(stop) { <DriveSlider stop={stop}/> }
-      :plug_time => if @stop is some(stop) { <PlugSlider stop={stop}/> }
-      :worked_out => <Figure term={term}>{term.label}</Figure>
-      :step_before => <Figure term={term}>
-        <button class="link" on.click={selection.move_by(-1)}>{term.label}</button>
-      </Figure>
-      :step_of_this_stop(phase) => <Figure term={term}>
-        <button
-          class="link"
-          on.click={selection.select(Point { stop_id: @stop?.id, phase }, selection.resource)}
-        >
-          {term.label}
-        </button>
-      </Figure>
-    }
-  </div>
-}
-
-view Figure(term: Term, children: view()) {
-  <span class="label">children()</span>
-  <span class="amount figure">{term.unit.show(term.amount)}</span>
 }

@@ -3,6 +3,7 @@ import widgets/tabs
 import ../selection { Pane }
 import ./arithmetic { Arithmetic }
 import ./assumptions { Assumptions }
+import ./stop_details { StopDetails }
 
 pub view Inspector() {
   <aside class="panel" aria-label="Inspector">
@@ -18,6 +19,7 @@ pub view Inspector() {
     <tabs.Panel id="inspector" class="contents" key={selection.pane}>
       match selection.pane {
         :arithmetic => <Arithmetic/>
+        :stop => <StopDetails/>
         :assumptions => <Assumptions/>
       }
     </tabs.Panel>

@@ -36,3 +36,5 @@
 }
 
 [type="range"]::-moz-range-thumb { border: 0; border-radius: 50%; background: var(--ink) }
+[type="range"]::-webkit-slider-runnable-track { background: none }
+[type="range"]::-moz-range-track { background: none }
