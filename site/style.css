@@ -42,6 +42,8 @@ html, body { background: var(--night); color: var(--ink) }
   background: var(--panel);
 }
 
+dialog, .floating-panel[role="menu"] { border: 1px solid var(--rule); background: var(--panel) }
+
 .eyebrow {
   margin: 0;
   color: var(--quiet);

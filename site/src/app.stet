@@ -1,8 +1,10 @@
 import icons { Icon }
+import widgets/menus
 import widgets/shortcuts
 import widgets/toasts
 import widgets/tooltips
 import ./plan
+import ./views/add_dog { AddDog }
 import ./views/board { Board }
 import ./views/inspector { Inspector }
 import ./views/verdict { Verdict }
@@ -57,5 +59,16 @@ view Toolbar() {
     >
       <Icon name={icons.redo_2}/>
     </button>
+    <menus.Menu class="ghost">
+      view label() { "Start over" }
+      <menus.MenuItem on.click={plan.clear_round()}>"Clear the round for a new day"</menus.MenuItem>
+      <menus.MenuItem on.click={plan.load_sample_round()}>
+        "Go back to the sample round"
+      </menus.MenuItem>
+      <menus.MenuItem on.click={plan.load_sample_rates()}>
+        "Go back to the sample assumptions"
+      </menus.MenuItem>
+    </menus.Menu>
+    <AddDog/>
   </header>
 }

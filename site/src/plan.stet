@@ -6,7 +6,7 @@ import ./rules/day { Day, sample_day }
 import ./rules/forecast { forecast }
 import ./rules/rates { Amount, Rate }
 import ./rules/steps { all_steps }
-import ./rules/stops { Purpose, RinseTime, Wait }
+import ./rules/stops { Dog, Purpose, RinseTime, Wait }
 import ./rules/trouble { trouble_at }
 
 var history = History<Day>.new()
@@ -18,6 +18,7 @@ live store = storage.slot("day", sample_day(), on.outside_change: forget_history
 
 pub live today = @store.value
 pub live steps = all_steps(@today)
+pub live dog_count = @today.stops.count(stop => stop.is_dog())
 pub live visits = forecast(@today)
 pub live first_skipped = @visits.first_where(visit => visit.is_skipped)
 
@@ -54,6 +55,18 @@ pub fn set_plugged_in(id: Int, time: Wait) {
 pub fn set_purpose(id: Int, purpose: Purpose) {
   change(it => if it.position_of(id) is some(at) { it.stops[at].purpose = purpose })
 }
+
+// Returns the new stop's id.
+pub fn add_dog(dog: Dog, drive: Wait) -> Int {
+  change(it => { _ = it.add(it.stops.size, drive, :dog(dog)) })
+  @today.stops[@today.stops.size - 1].id
+}
+
+pub fn clear_round() { change(it => it.stops.clear()) }
+
+pub fn load_sample_round() { change(it => it.stops = sample_day().stops) }
+
+pub fn load_sample_rates() { change(it => it.rates = sample_day().rates) }
 
 pub fn remove_stop(id: Int) { change(it => it.stops.retain(stop => stop.id != id)) }
 

@@ -46,7 +46,7 @@ pub view PlugSlider(stop: Stop) {
   />
 }
 
-view WaitSlider(label: Str, amount: Int, on.set: Int) {
+pub view WaitSlider(label: Str, amount: Int, on.set: Int) {
   <Slider
     label={label}
     unit={:minutes}

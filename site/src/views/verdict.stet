@@ -6,12 +6,11 @@ import ../rules/units { Unit }
 import ./wording { Tone, describe_shortfall, describe_trouble, tone_of }
 
 pub view Verdict() {
-  live dogs = plan.today.stops.count(stop => stop.is_dog())
-  live tone = if @dogs == 0 { Tone.neutral } else { tone_of(plan.first_trouble) }
+  live tone = if plan.dog_count == 0 { Tone.neutral } else { tone_of(plan.first_trouble) }
 
   <section class="verdict panel" data-tone={@tone} aria-label="Verdict">
     <p class="score">
-      <strong class="figure">"{count_safe(plan.visits)}/{@dogs}"</strong>
+      <strong class="figure">"{count_safe(plan.visits)}/{plan.dog_count}"</strong>
       <span class="eyebrow">"dogs safe"</span>
     </p>
     <div class="words" role="status">
@@ -19,7 +18,7 @@ pub view Verdict() {
         finish = if trouble.runs_out { "finish" } else { "safely finish" }
         <h2><em>{visit.stop.name()}</em>" is the first dog you couldn't {finish}"</h2>
         <p>"{describe_trouble(trouble)} {describe_shortfall(checks(plan.today.rates, visit))}"</p>
-      } else if @dogs == 0 {
+      } else if plan.dog_count == 0 {
         <h2>"No dogs are booked yet"</h2>
         <p>
           "Add today's dogs in the order that you'll visit them, and see whether the van will last."

@@ -1,0 +1,45 @@
+// The button and the dialog that put a dog at the end of the round.
+import icons { Icon }
+import widgets/dialog
+import ../plan
+import ../rules/day { usual_drive }
+import ../rules/stops { Dog, Wait }
+import ../selection
+import ./dog_fields { Traits }
+import ./portrait { Portrait }
+import ./stop_sliders { WaitSlider }
+
+pub view AddDog() {
+  var is_open = false
+
+  <button class="primary" on.click={@is_open = true}><Icon name={icons.plus}/>"Add a dog"</button>
+  if @is_open { <NewDog on.close={@is_open = false}/> }
+}
+
+view NewDog(on.close) {
+  var dog = Dog { name: "", size: :medium, coat: :smooth, dirt: :tidy }
+  var drive: Wait = usual_drive
+  live stand_in = "Dog {plan.dog_count + 1}"
+
+  fn add() {
+    name = if @dog.name.is_blank() { @stand_in } else { @dog.name.trim() }
+    selection.select_stop(plan.add_dog(Dog { ..@dog, name }, @drive))
+    Window.scroll_into_view("selected-stop")
+    on.close()
+  }
+
+  <dialog.Dialog aria-label="New dog" on.close={on.close()}>
+    <form on.submit={add()}>
+      <header><Portrait dog={@dog}/><h2>"Who's next?"</h2></header>
+      <label>
+        "Name" <input autofocus autocomplete="off" placeholder={@stand_in} value={edit @dog.name}/>
+      </label>
+      <Traits dog={@dog} on.choose={@dog = value}/>
+      <WaitSlider label="Drive from the last stop" amount={@drive} on.set={@drive = value}/>
+      <footer>
+        <button type="button" class="ghost" on.click={on.close()}>"Cancel"</button>
+        <button class="primary">"Add to the round"</button>
+      </footer>
+    </form>
+  </dialog.Dialog>
+}

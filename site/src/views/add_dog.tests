@@ -1,0 +1,33 @@
+import test_tabs { css, open_tab }
+import ../helpers { gauges, names }
+
+with test_tabs
+
+test "she enters her own round by size, coat and dirtiness" {
+  tab = open_tab("/")
+  for step in ["Start over", "Clear the round for a new day", "Add a dog"] { tab.click(step) }
+  tab.type("Name", "Fern")
+  for step in ["Large", "Long", "Grubby", "Add to the round"] { tab.click(step) }
+  expect tab.texts(css(".stop")) == ["Fern Large, grubby long coat Safe to start"]
+  expect gauges(tab) == ["103.2 L", "33.2 L", "4128 Wh"]
+}
+
+test "a dog with no name is numbered, and keeps its drive" {
+  tab = open_tab("/")
+  tab.click("Add a dog")
+  tab.type("Drive from the last stop", "400")
+  tab.click("Add to the round")
+  expect tab.texts(css(".stop"))[6]
+    == "Dog 7 Medium, tidy smooth coat Safe to start if you skip 2 dogs"
+  expect tab.value("Drive here, typed") == "40.0"
+}
+
+test "a form that's left half filled adds nothing, and starts afresh" {
+  tab = open_tab("/")
+  tab.click("Add a dog")
+  tab.type("Name", "Fern")
+  tab.press("escape")
+  expect names(tab).size == 6
+  tab.click("Add a dog")
+  expect tab.value("Name") == ""
+}
