@@ -3,8 +3,9 @@ import storage
 import extra/sortable { Move }
 import extra/undo { History }
 import ./rules/day { Day, sample_day }
-import ./rules/forecast { forecast }
+import ./rules/forecast { count_safe, forecast }
 import ./rules/rates { Amount, Rate }
+import ./rules/refills
 import ./rules/steps { all_steps }
 import ./rules/stops { Dog, Purpose, RinseTime, Wait }
 import ./rules/trouble { trouble_at }
@@ -20,6 +21,7 @@ pub live today = @store.value
 pub live steps = all_steps(@today)
 pub live dog_count = @today.stops.count(stop => stop.is_dog())
 pub live visits = forecast(@today)
+pub live safe_count = count_safe(@visits)
 pub live first_skipped = @visits.first_where(visit => visit.is_skipped)
 
 pub live first_trouble = if @first_skipped is some(visit) {
@@ -27,6 +29,9 @@ pub live first_trouble = if @first_skipped is some(visit) {
 } else {
   none
 }
+
+pub live refill_trials = refills.trials(@today)
+pub live best_refill = refills.best(@refill_trials, @safe_count)
 
 pub live can_undo = @history.can_undo()
 pub live can_redo = @history.can_redo()
@@ -60,6 +65,12 @@ pub fn set_purpose(id: Int, purpose: Purpose) {
 pub fn add_dog(dog: Dog, drive: Wait) -> Int {
   change(it => { _ = it.add(it.stops.size, drive, :dog(dog)) })
   @today.stops[@today.stops.size - 1].id
+}
+
+// Returns the new stop's id.
+pub fn add_refill(position: Size) -> Int {
+  change(it => { _ = it.add_refill(position) })
+  @today.stops[position].id
 }
 
 pub fn clear_round() { change(it => it.stops.clear()) }

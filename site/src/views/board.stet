@@ -6,6 +6,7 @@ import ../rules/steps { Phase }
 import ../selection
 import ./cards { Cards }
 import ./lane { Lane }
+import ./refill_buttons { RefillGaps }
 
 pub view Board() {
   <section class="panel" aria-label="Today's round">
@@ -13,6 +14,7 @@ pub view Board() {
       <div class="board" style.--stops="{plan.today.stops.size}">
         <Corner/>
         <Cards/>
+        <RefillGaps/>
         <div class="lanes" on.keydown={move_selection(event)}>
           for resource in Resource.all { <Lane resource={resource}/> }
         </div>

@@ -1,8 +1,10 @@
 // The stops of the round, each above its part of the traces.
+import icons { Icon }
 import extra/sortable { Sortable }
 import ../plan
-import ../rules/stops { Dog, Stop }
+import ../rules/stops { Dog, Refill, Stop }
 import ../rules/trouble { trouble_at }
+import ../rules/units { Unit }
 import ../selection
 import ./portrait { Portrait }
 import ./wording { short_reason, tone_of }
@@ -18,8 +20,9 @@ pub view Cards() {
       on.move={plan.move_stop(value)}
     >
       view row(visit) {
-        if visit.stop.purpose is :dog(dog) {
-          <DogCard stop={visit.stop} dog={dog} is_safe={not visit.is_skipped}/>
+        match visit.stop.purpose {
+          :dog(dog) => <DogCard stop={visit.stop} dog={dog} is_safe={not visit.is_skipped}/>
+          :refill(service) => <RefillCard stop={visit.stop} service={service}/>
         }
       }
     </Sortable>
@@ -52,6 +55,18 @@ view Proviso(stop: Stop) {
     [only] => "if you skip {only.stop.name()}"
     else => "if you skip {skipped.size} dogs"
   }
+}
+
+view RefillCard(stop: Stop, service: Refill) {
+  <Card stop={stop} data-tone="neutral">
+    <span class="tap"><Icon name={icons.droplets}/></span>
+    <strong>{stop.name()}</strong>
+    if service.fills_fresh { <small>"fill water"</small> }
+    if service.empties_waste { <small>"empty waste"</small> }
+    if service.plugged_in > 0 {
+      <small>"charge {Unit.minutes.show(service.plugged_in)}"</small>
+    }
+  </Card>
 }
 
 view Card(stop: Stop, children: view(), ...button) {

@@ -2,3 +2,4 @@
 
 header { display: flex; align-items: center; gap: 10px }
 header :is(input, h2) { flex: 1; min-width: 0; margin: 0; font-size: 18px; font-weight: 700 }
+label { padding-block: 4px }

@@ -3,18 +3,21 @@ import icons { Icon }
 import ../plan
 import ../rules/levels { Resource }
 import ../rules/margins { margin }
-import ../rules/stops { Dog }
+import ../rules/stops { Dog, Refill }
 import ../rules/visits { Visit }
 import ../selection
 import ./dog_fields { Traits }
 import ./portrait { Portrait }
-import ./stop_sliders { DriveSlider, RinseSlider }
+import ./stop_sliders { DriveSlider, PlugSlider, RinseSlider }
 import ./sum { Sum }
 
 pub view StopDetails() {
   if selection.step.visit is some(visit) {
     <div class="details" key={visit.stop.id}>
-      if visit.stop.purpose is :dog(dog) { <DogDetails visit={visit} dog={dog}/> }
+      match visit.stop.purpose {
+        :dog(dog) => <DogDetails visit={visit} dog={dog}/>
+        :refill(service) => <RefillDetails visit={visit} service={service}/>
+      }
     </div>
   } else {
     <p class="note">"Select a card in today's round, to change that stop or see why it's safe."</p>
@@ -41,6 +44,38 @@ view DogDetails(visit: Visit, dog: Dog) {
   for resource in Resource.all {
     <Sum equation={margin(plan.today.rates, visit.arriving, dog, resource)} resource={resource}/>
   }
+}
+
+view RefillDetails(visit: Visit, service: Refill) {
+  fn update(changed: Refill) { plan.set_purpose(visit.stop.id, :refill(changed)) }
+
+  <header><h2>{visit.stop.name()}</h2><Remove visit={visit}/></header>
+  <div class="block">
+    <label>
+      <input
+        type="checkbox"
+        role="switch"
+        checked={service.fills_fresh}
+        on.change={update(Refill { ..service, fills_fresh: checked })}
+      />
+      "Fill the fresh tank"
+    </label>
+    <label>
+      <input
+        type="checkbox"
+        role="switch"
+        checked={service.empties_waste}
+        on.change={update(Refill { ..service, empties_waste: checked })}
+      />
+      "Empty the waste tank"
+    </label>
+  </div>
+  <div class="block" data-resource="battery">
+    <PlugSlider stop={visit.stop}/><DriveSlider stop={visit.stop}/>
+  </div>
+  <p class="note">
+    "A refill can only help the dogs after it. Drag its card to try it somewhere else."
+  </p>
 }
 
 view Remove(visit: Visit) {

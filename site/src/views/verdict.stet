@@ -1,8 +1,8 @@
 // The answer to the day's question: which is the first dog that she couldn't finish?
 import ../plan
-import ../rules/forecast { count_safe }
 import ../rules/trouble { checks }
 import ../rules/units { Unit }
+import ./refill_buttons { Suggestion }
 import ./wording { Tone, describe_shortfall, describe_trouble, tone_of }
 
 pub view Verdict() {
@@ -10,7 +10,7 @@ pub view Verdict() {
 
   <section class="verdict panel" data-tone={@tone} aria-label="Verdict">
     <p class="score">
-      <strong class="figure">"{count_safe(plan.visits)}/{plan.dog_count}"</strong>
+      <strong class="figure">"{plan.safe_count}/{plan.dog_count}"</strong>
       <span class="eyebrow">"dogs safe"</span>
     </p>
     <div class="words" role="status">
@@ -27,6 +27,7 @@ pub view Verdict() {
         <AllSafe/>
       }
     </div>
+    <Suggestion/>
   </section>
 }
 

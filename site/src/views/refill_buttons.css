@@ -1,0 +1,38 @@
+.caption { padding-left: 14px; color: var(--fresh); font-size: 12px; line-height: 24px }
+.gaps { position: relative; height: 32px; margin: 0 var(--inset) }
+
+.gap {
+  position: absolute;
+  gap: 3px;
+  height: 24px;
+  min-height: 0;
+  padding: 0 9px 0 7px;
+  border: 1px dashed #45c8ff80;
+  border-radius: 12px;
+  background: var(--panel);
+  color: var(--fresh);
+  font-size: 12px;
+  box-shadow: none;
+  translate: -50%;
+}
+
+/* This points up at the gap between the two cards. */
+.gap::before { content: ""; position: absolute; bottom: 100%; left: 50%; height: 12px; border-left: 1px solid #45c8ff80 }
+.gap:hover, .gap.best { border-style: solid; background: var(--fresh); color: var(--night); font-weight: 700 }
+
+.suggestion {
+  flex: none;
+  gap: 10px;
+  max-width: 220px;
+  height: auto;
+  padding: 9px 14px;
+  border: 1px solid var(--fresh);
+  background: #45c8ff1a;
+  color: var(--fresh);
+  text-align: left;
+}
+
+.suggestion:hover { background: #45c8ff33 }
+.suggestion span { display: grid }
+.suggestion strong { overflow: hidden; text-overflow: ellipsis; white-space: nowrap }
+.suggestion small { color: var(--ink); font-size: 12px; font-weight: 400 }

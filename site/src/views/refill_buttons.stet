@@ -1,0 +1,48 @@
+// The buttons that try a refill stop.
+import icons { Icon }
+import ../plan
+import ../rules/refills { Trial }
+import ../selection
+
+// A button under each gap between two dogs, which says how many would be safe with a refill there.
+pub view RefillGaps() {
+  <div class="caption board-side">
+    if not plan.refill_trials.is_empty() { "Try a refill" }
+  </div>
+  <div class="gaps">
+    for trial in plan.refill_trials {
+      <button
+        class="gap"
+        class.best={trial == plan.best_refill}
+        style.left="{100.0 * F64(trial.position) / F64(plan.today.stops.size)}%"
+        aria-label="Try a refill before {next_dog(trial)}"
+        data-tip="A refill here makes {outcome(trial)}"
+        on.click={try_refill(trial, event)}
+      >
+        <Icon name={icons.droplet}/>
+        "{trial.safe_dogs}/{plan.dog_count}"
+      </button>
+    }
+  </div>
+}
+
+pub view Suggestion() {
+  trial = plan.best_refill else return
+
+  <button class="suggestion" on.click={try_refill(trial, event)}>
+    <Icon name={icons.droplets}/>
+    <span>
+      <strong>"Refill before {next_dog(trial)}"</strong><small>"makes {outcome(trial)}"</small>
+    </span>
+  </button>
+}
+
+fn next_dog(trial: Trial) -> Text { plan.today.stops[trial.position].name() }
+
+fn outcome(trial: Trial) -> Text { "{trial.safe_dogs} of {plan.dog_count} dogs safe" }
+
+fn try_refill(trial: Trial, click: PointerEvent) {
+  // The buttons shift once a stop is added, so a double click would add a second one elsewhere.
+  if click.click_count > 1 { return }
+  selection.select_stop(plan.add_refill(trial.position))
+}
