@@ -14,6 +14,9 @@
   --ink: #e8eff7;
   --quiet: #93a4b8;
 
+  --background: var(--night);
+  --border: var(--rule);
+
   --fresh: #45c8ff;
   --waste: #c4a2ff;
   --battery: #b9ec5e;

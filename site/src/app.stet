@@ -7,6 +7,7 @@ import ./plan
 import ./views/add_dog { AddDog }
 import ./views/board { Board }
 import ./views/inspector { Inspector }
+import ./views/ledger { Ledger }
 import ./views/verdict { Verdict }
 
 type Shortcut = undo | redo
@@ -32,6 +33,7 @@ view Page() {
       <Verdict/>
       <Board/>
       <Inspector/>
+      <Ledger/>
     </main>
     <toasts.ToastList/>
     <tooltips.Tooltips/>

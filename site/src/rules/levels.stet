@@ -40,6 +40,10 @@ pub fn Levels.available(self, rates: Rates, resource: Resource) -> Int {
   if resource == :waste { rates.get(:waste_tank) - @waste } else { @get(resource) }
 }
 
+pub fn Levels.is_in_reserve(self, rates: Rates, resource: Resource) -> Bool {
+  @available(rates, resource) < rates.get(resource.reserve)
+}
+
 // Each level is rounded in the direction that leaves her less.
 pub fn at_departure(rates: Rates) -> Levels {
   claim 0 <= result.fresh <= rates.get(:fresh_tank)

@@ -43,7 +43,7 @@ pub fn plot(rates: Rates, steps: [Step], resource: Resource) -> Plot {
       step,
       from,
       to,
-      is_in_reserve: step.after.available(rates, resource) < reserve,
+      is_in_reserve: step.after.is_in_reserve(rates, resource),
     })
   }
 

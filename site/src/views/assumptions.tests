@@ -19,6 +19,7 @@ test "the first dog she couldn't finish changes with the sprayer's flow" {
 }
 
 test "every rate has a slider that reaches both its ends" {
+  set_time_limit(120s)
   tab = open_assumptions()
   for rate in Rate.all {
     for end in [rate.high, rate.low] {

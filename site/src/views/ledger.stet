@@ -1,0 +1,56 @@
+// Every step of the day in one table, with what it changes and what the gauges then read.
+import fields
+import extra/data_table
+import ../plan
+import ../rules/levels { Resource }
+import ../rules/steps { Step }
+import ../selection
+
+// A row is a step's position in the day.
+data Entry { position: Int }
+Entry is fields.Fields
+
+pub view Ledger() {
+  live entries = List.filled_by(plan.steps.size, position => Entry { position })
+  live columns = [data_table.column("step", "Step", has_data: false)] + Resource.all.map(it => {
+    data_table.column(it.name, it.label, numeric: true, has_data: false)
+  })
+
+  live table = data_table.table(@entries, entry => "{entry.position}", @columns, is_paged: false)
+
+  <section class="ledger panel">
+    <header>
+      <h2>"Every step, added up"</h2>
+      <p class="note">"Each reading is the one above it, plus the change beside it."</p>
+    </header>
+    <data_table.Table table={@table} label="Every step" cards={false} class="entries">
+      view cell(entry, field) {
+        step = plan.steps.get(entry.position) else return
+        if Resource.from_name(field) is some(resource) {
+          <Reading step={step} resource={resource}/>
+        } else {
+          <span class="title" class.selected={entry.position == selection.position}>
+            {step.title()}
+            if step.is_what_if() { <small>" if started"</small> }
+          </span>
+        }
+      }
+    </data_table.Table>
+  </section>
+}
+
+view Reading(step: Step, resource: Resource) {
+  live change = step.change.get(resource)
+
+  <button
+    class="reading plain figure"
+    class.alarm={step.after.is_in_reserve(plan.today.rates, resource)}
+    data-resource={resource}
+    on.click={selection.select(step.point(), resource)}
+  >
+    <span class="change">
+      if @change != 0 { {resource.unit.show_change(@change)} }
+    </span>
+    <span class="level">{resource.unit.show(step.after.get(resource))}</span>
+  </button>
+}

@@ -1,0 +1,37 @@
+import test_tabs { css, open_tab }
+import ../helpers { gauges }
+
+with test_tabs
+
+// Reads "−3.5 L" as −35, and a blank as 0.
+fn digits_of(figure: Str) -> Int {
+  if figure.is_empty() { return 0 }
+  figure.cut(' ').0.replace("−", "-").replace(".", "").to_int() else panic("that isn't a figure")
+}
+
+test "the changes that are printed add up to each reading, and to the gauges" {
+  tab = open_tab("/")
+  tab.resize(1440, 3000)  // Only the rows in sight are drawn.
+  tab.click("Try a refill before Olive")
+  tab.click("Battery at Willow · Blow-dry")
+  expect gauges(tab) == ["96.9 L", "38.9 L", "2528 Wh"]
+
+  for resource in Resource.all {
+    column = ".reading[data-resource={resource.name}]"
+    changes = tab.texts(css("{column} .change")).map(it => digits_of(it))
+    levels = tab.texts(css("{column} .level")).map(it => digits_of(it))
+    expect changes.size == 28 and levels.size == 28
+    for row, level in levels { expect changes[..row + 1].sum() == level }
+    expect changes.sum() == digits_of(gauges(tab)[Int(resource)])
+  }
+}
+
+test "a skipped dog's rows are marked, and any figure opens its arithmetic" {
+  tab = open_tab("/")
+  tab.resize(1440, 3000)
+  rows = tab.texts(css(".ledger tr:has(.title)"))
+  expect rows[15] == "Moose · Rinse if started −56.7 L −30.6 L +51.1 L 154.1 L −479 Wh 2603 Wh"
+  expect rows[17] == "Moose · Skipped +80.5 L 49.9 L −72.6 L 81.5 L +1671 Wh 3284 Wh"
+  tab.click(css(".change", text: "−770 Wh"))
+  expect tab.texts(css(".sum strong")) == ["3238 Wh", "770 Wh", "30.8 min"]
+}
