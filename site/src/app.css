@@ -9,3 +9,14 @@ main { display: grid; grid-template-columns: minmax(0, 1fr); align-items: start;
 @media screen and (width >= 1100px) {
   main { grid-template: auto auto 1fr / minmax(0, 1fr) clamp(340px, 26vw, 420px) }
 }
+
+/* The end of the page has to clear the inspector's drawer. */
+@media screen and (width < 1100px) {
+  .console { padding-bottom: calc(38dvh + 100px) }
+}
+
+@media (width < 640px) {
+  .console { padding-inline: 8px }
+  header { flex-wrap: wrap; justify-content: end; padding-block: 10px }
+  h1 { flex-basis: 100% }
+}

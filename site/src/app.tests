@@ -1,4 +1,4 @@
-import test_tabs { open_tab }
+import test_tabs { css, open_blank_tab, open_tab }
 import ./helpers { names }
 
 with test_tabs
@@ -13,4 +13,37 @@ test "the round and the assumptions start over separately" {
   expect names(tab).is_empty() and tab.value("Sprayer flow") == "35"
   for step in ["Undo", "Start over", "Go back to the sample round"] { tab.click(step) }
   expect names(tab).size == 6 and tab.value("Sprayer flow") == "20"
+}
+
+test "on a phone, a point raises the drawer, and the verdict stays in sight" {
+  tab = open_tab("/")
+  tab.resize(390, 800)
+  expect not tab.overflows_horizontally(css("html")) and not tab.is_visible(css(".sum"))
+  tab.click("Fresh water at Biscuit · Rinse")
+  expect tab.is_visible(css(".sum"))
+  tab.type("Sprayer flow", "60")
+  expect tab.texts(css("aside .handle")) == ["3/6 dogs safe · trouble starts at Juno"]
+  tab.click(css("aside .handle"))
+  expect not tab.is_visible(css(".sum")) and not tab.is_visible("Assumptions")
+  tab.click(css("aside .handle"))
+  expect tab.is_visible(css(".sum")) and tab.is_visible("Assumptions")
+}
+
+test "a round that's wider than the screen scrolls to a new dog" {
+  tab = open_tab("/")
+  tab.resize(390, 800)
+  for step in ["Add a dog", "Add to the round"] { tab.click(step) }
+  expect tab.bounding_box("Fresh water at Dog 7 · Blow-dry").x < 390.0
+}
+
+test "a saved day that can't be read gives way to the sample" {
+  tab = open_blank_tab()
+  tab.store(:local, "day", "not a day")
+  tab.visit("/")
+  expect names(tab).size == 6
+}
+
+test "random use breaks nothing" {
+  set_time_limit(120s)
+  open_tab("/").run_random_steps(80)
 }

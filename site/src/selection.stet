@@ -12,6 +12,9 @@ pub table Pane | label: Str {
 
 pub var pane = Pane.arithmetic
 
+// On a narrow screen the inspector is a drawer, which stays down until something is selected.
+pub var is_drawer_up = false
+
 // The page opens at the moment when the day first goes wrong.
 var point = plan.first_trouble?.step.point() else Point { stop_id: none, phase: :departure }
 pub var resource = plan.first_trouble?.resource else Resource.fresh
@@ -23,15 +26,23 @@ pub live position = plan.steps.find_where(it => it.point() == @point)
 
 pub live step = plan.steps[@position]
 
+// Once it has fallen back, the selection stays there. If it returned along with its old step, it
+// could take away the slider that she's dragging.
+task keep_fallback {
+  restart on @step.point()
+
+  @point = @step.point()
+}
+
 pub fn select(chosen: Point, on_trace: Resource) {
   @point = chosen
   @resource = on_trace
-  @pane = :arithmetic
+  show(:arithmetic)
 }
 
 // Goes to where this stop goes wrong, or else to its end.
 pub fn select_stop(id: Int) {
-  @pane = :stop
+  show(:stop)
   if trouble_at(plan.today.rates, plan.steps, id) is some(trouble) {
     (@point, @resource) = (trouble.step.point(), trouble.resource)
   } else if plan.steps.last_where(it => it.point().stop_id == id) is some(last) {
@@ -39,7 +50,12 @@ pub fn select_stop(id: Int) {
   }
 }
 
-pub fn show(chosen: Pane) { @pane = chosen }
+pub fn show(chosen: Pane) {
+  @pane = chosen
+  @is_drawer_up = true
+}
+
+pub fn toggle_drawer() { @is_drawer_up = not @is_drawer_up }
 
 pub fn move_by(count: Int) {
   if plan.steps.get(@position + count) is some(next) { @point = next.point() }

@@ -16,6 +16,7 @@ pub fn Day.add(edit self, position: Size, drive: Wait, take purpose: Purpose) ->
   require position <= @stops.size
   claim every stop in old @stops { stop.id != result }
   claim @stops.size == old @stops.size + 1
+  claim @stops[position] == Stop { id: result, drive, purpose }
   claim @stops[..position] == (old @stops)[..position]
   claim @stops[position + 1..] == (old @stops)[position..]
   claim identical(@rates, old @rates)

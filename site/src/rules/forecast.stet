@@ -1,7 +1,7 @@
 // Follows the van through the whole round.
 import ./day { Day }
 import ./levels { at_departure }
-import ./visits { Visit, fits_the_van, is_safe, visit }
+import ./visits { Visit, fits_the_van, is_safe, keeps_reserve, visit }
 
 pub fn forecast(day: Day) -> List<Visit> {
   claim result.size == day.stops.size
@@ -19,6 +19,11 @@ pub fn forecast(day: Day) -> List<Visit> {
   claim every made in result {
     made.is_skipped
       == (made.stop.purpose is :dog(dog) and not is_safe(day.rates, made.arriving, dog))
+  }
+
+  // She drives away from every safe dog with her reserve intact.
+  claim every made in result {
+    if made.stop.is_dog() and not made.is_skipped { keeps_reserve(day.rates, made.leaving) }
   }
 
   // If she follows the forecast, nothing ever runs below empty or over full.

@@ -32,7 +32,7 @@ pub fn Step.is_what_if(self) -> Bool {
 
 pub fn Step.title(self) -> Text {
   made = @visit else return @phase.label
-  "{made.stop.name()} · {@phase.label}"
+  if @phase == :refill { made.stop.name() } else { "{made.stop.name()} · {@phase.label}" }
 }
 
 pub fn grooming_changes(rates: Rates, dog: Dog) -> List<(Phase, Levels)> {

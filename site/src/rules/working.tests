@@ -1,4 +1,6 @@
+import ./forecast { forecast }
 import ./helpers { varied_day }
+import ./margins { margin }
 import ./steps { all_steps }
 import ./stops { Purpose }
 
@@ -24,6 +26,19 @@ test "every reading's working adds up, and leaves no figure unexplained" (
         for term in equation.formula.terms() { expect is_explained(term, equations[i + 1..]) }
       }
     }
+  }
+}
+
+test "the sums behind a verdict add up, and one is below zero just when the dog is skipped" (
+  rates: List<(Rate, u16)>,
+  stops: List<(u8, Wait, Purpose)>,
+) {
+  day = varied_day(rates, stops)
+  for visit in forecast(day) {
+    :dog(dog) = visit.stop.purpose else continue
+    sums = Resource.all.map(resource => margin(day.rates, visit.arriving, dog, resource))
+    for sum in sums { _ = sum.rounding() }
+    expect visit.is_skipped == sums.any(sum => sum.answer.amount < 0)
   }
 }
 

@@ -24,7 +24,6 @@ view NewDog(on.close) {
   fn add() {
     name = if @dog.name.is_blank() { @stand_in } else { @dog.name.trim() }
     selection.select_stop(plan.add_dog(Dog { ..@dog, name }, @drive))
-    Window.scroll_into_view("selected-stop")
     on.close()
   }
 

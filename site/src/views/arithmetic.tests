@@ -75,3 +75,14 @@ test "a longer drive charges the battery, but not past full" {
   expect answers(tab) == ["5000 Wh", "700 Wh", "900 Wh", "700 Wh"]
   expect gauges(tab)[2] == "5000 Wh"
 }
+
+test "the arithmetic stays put when a slider in it changes the dog's verdict" {
+  tab = open_tab("/")
+  tab.click("Battery at Moose · Skipped")
+  tab.click("Assumptions")
+  tab.type("Sprayer flow", "20")
+  tab.click("Arithmetic")
+  tab.type("Dryer power", "4000")
+  expect headline(tab).starts_with("Moose is the first dog")
+  expect tab.texts(css("aside h2")) == ["Moose · Blow-dry"]
+}

@@ -41,5 +41,7 @@ footer span { display: flex; align-items: center; gap: 5px }
 @media (width < 640px) {
   .scroller { scroll-padding-left: 110px }
   .board { --side: 92px }
+  .corner { padding-left: 8px }
+  .moment span { max-height: 3lh; white-space: normal }
   .hint { margin-left: 0 }
 }

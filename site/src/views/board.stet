@@ -1,5 +1,6 @@
 // The control panel: a gauge and a trace for each resource, under the stops of the round.
 import icons { Icon }
+import page
 import ../plan
 import ../rules/levels { Resource }
 import ../rules/steps { Phase }
@@ -9,8 +10,15 @@ import ./lane { Lane }
 import ./refill_buttons { RefillGaps }
 
 pub view Board() {
+  task follow_selection {
+    restart on selection.step.point()
+
+    await next_draw()
+    reveal_selected_point()
+  }
+
   <section class="panel" aria-label="Today's round">
-    <div class="scroller">
+    <div class="scroller" id="board-scroller">
       <div class="board" style.--stops="{plan.today.stops.size}">
         <Corner/>
         <Cards/>
@@ -23,6 +31,18 @@ pub view Board() {
     </div>
     <Legend/>
   </section>
+}
+
+// A long round scrolls sideways. This leaves the page itself where it is.
+fn reveal_selected_point() {
+  point = page.rect("#selected-point") else return
+  frame = page.rect("#board-scroller") else return
+  board = page.rect(".board") else return
+  gauge = page.rect(".gauge") else return
+  if point.x >= gauge.x + gauge.width and point.x + point.width <= frame.x + frame.width { return }
+
+  centered = point.x - board.x - (frame.width + gauge.width) / 2.0
+  Window.scroll("board-scroller", centered.to_int() else 0, 0)
 }
 
 fn move_selection(event: KeyEvent) {

@@ -3,7 +3,7 @@
 /* The cards are all one width, with no gaps, so that each lines up with its steps. */
 .cards :global(ul) { display: grid; grid-auto-columns: minmax(0, 1fr); grid-auto-flow: column; gap: 0; margin: 0 }
 .cards :global(li) { position: relative; align-items: stretch; padding: 0 3px; border: 0; background: none }
-.cards :global(li > button:not(.stop)) { position: absolute; top: 2px; left: 4px; z-index: 1 }
+.cards :global(li > button:not(.stop)) { position: absolute; top: 0; left: 0; z-index: 1; scale: 0.8 }
 
 .stop {
   display: grid;
@@ -29,6 +29,10 @@ small { color: var(--quiet); font-size: 11px; line-height: 14px }
 .traits { height: 28px }
 .reason { height: 14px; color: var(--tone) }
 
+.tap { display: grid; place-items: center; height: var(--portrait-size, 56px); color: var(--fresh) }
+.tap :global(svg) { width: 34px; height: 34px }
+.stop[data-tone="neutral"] { border: 1px dashed var(--fresh) }
+
 .outcome {
   margin-top: 3px;
   padding: 0 8px;
@@ -42,3 +46,7 @@ small { color: var(--quiet); font-size: 11px; line-height: 14px }
 }
 
 :is([data-tone="tight"], [data-tone="short"]) .outcome { background: var(--tone); color: var(--night) }
+
+@media (height < 780px) {
+  .cards { --portrait-size: 42px }
+}

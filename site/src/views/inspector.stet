@@ -1,12 +1,16 @@
-// The panel beside the traces.
+// The panel beside the traces, or on a narrow screen, the drawer below them.
+import icons { Icon }
 import widgets/tabs
+import ../plan
 import ../selection { Pane }
 import ./arithmetic { Arithmetic }
 import ./assumptions { Assumptions }
 import ./stop_details { StopDetails }
+import ./wording { tone_of }
 
 pub view Inspector() {
-  <aside class="panel" aria-label="Inspector">
+  <aside class="panel" class.up={selection.is_drawer_up} aria-label="Inspector">
+    <DrawerHandle/>
     <tabs.Tabs
       id="inspector"
       aria-label="Inspector"
@@ -24,4 +28,20 @@ pub view Inspector() {
       }
     </tabs.Panel>
   </aside>
+}
+
+// This repeats the verdict, which has usually scrolled away by the time that she drags a slider.
+view DrawerHandle() {
+  <button
+    class="handle plain"
+    data-tone={tone_of(plan.first_trouble)}
+    aria-expanded={selection.is_drawer_up}
+    on.click={selection.toggle_drawer()}
+  >
+    <span>
+      "{plan.safe_count}/{plan.dog_count} dogs safe"
+      if plan.first_skipped is some(visit) { " · trouble starts at {visit.stop.name()}" }
+    </span>
+    <Icon name={if selection.is_drawer_up { icons.chevron_down } else { icons.chevron_up }}/>
+  </button>
 }

@@ -9,7 +9,7 @@
   box-shadow: none;
 }
 
-.gauge, .trace-box { height: clamp(118px, (100vh - 456px) / 3, 210px); border-top: 1px solid var(--rule) }
+.gauge, .trace-box { height: clamp(108px, (100vh - 456px) / 3, 210px); border-top: 1px solid var(--rule) }
 
 .gauge { justify-content: start; padding-left: 14px; text-align: left }
 .readings { display: grid; gap: 3px }
@@ -133,9 +133,9 @@ path, polyline, line { vector-effect: non-scaling-stroke }
 
 @media (width < 640px) {
   .gauge { padding-left: 8px; white-space: normal }
-  .readings { width: 70px }
+  .readings { width: 70px; line-height: 1.15 }
   .readings strong { font-size: 15px }
-  .readings small { font-size: 11px }
+  .readings small { font-size: 11px; line-height: inherit }
   .vessel { right: 2px; width: 11px; padding: 1px; border-width: 1px }
   .vessel::before { display: none }
 }

@@ -36,3 +36,8 @@
 .suggestion span { display: grid }
 .suggestion strong { overflow: hidden; text-overflow: ellipsis; white-space: nowrap }
 .suggestion small { color: var(--ink); font-size: 12px; font-weight: 400 }
+
+@media (width < 640px) {
+  .caption { padding-left: 8px }
+  .suggestion { flex: 1; justify-content: start; max-width: 100% }
+}

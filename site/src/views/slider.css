@@ -15,26 +15,10 @@
 }
 
 [type="range"] {
-  --track: linear-gradient(90deg, var(--hue, var(--fresh)) var(--filled), #33445a 0);
   grid-column: 1 / -1;
   width: 100%;
   height: 24px;
   min-height: 0;
   margin: 0;
-  background: var(--track) center / 100% 4px no-repeat;
   cursor: ew-resize;
-  appearance: none;
 }
-
-[type="range"]::-webkit-slider-thumb {
-  width: 16px;
-  height: 16px;
-  border-radius: 50%;
-  background: var(--ink);
-  box-shadow: 0 1px 4px #000;
-  appearance: none;
-}
-
-[type="range"]::-moz-range-thumb { border: 0; border-radius: 50%; background: var(--ink) }
-[type="range"]::-webkit-slider-runnable-track { background: none }
-[type="range"]::-moz-range-track { background: none }

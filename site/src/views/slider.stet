@@ -39,7 +39,6 @@ pub view Slider(label: Str, unit: Unit, amount: Int, low: Int, high: Int, step: 
       max={high}
       step={step}
       value={amount}
-      style.--filled="{100 * (amount - low) / (high - low)}%"
       on.input={on.set(value)}
       on.pointerup={plan.end_gesture()}
       on.blur={plan.end_gesture()}

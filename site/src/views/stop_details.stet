@@ -70,7 +70,7 @@ view RefillDetails(visit: Visit, service: Refill) {
       "Empty the waste tank"
     </label>
   </div>
-  <div class="block" data-resource="battery">
+  <div class="block">
     <PlugSlider stop={visit.stop}/><DriveSlider stop={visit.stop}/>
   </div>
   <p class="note">

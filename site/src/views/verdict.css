@@ -17,3 +17,14 @@ p, h2 { margin: 0 }
 .words p { margin-top: 3px; color: #bccadb; line-height: 1.4 }
 h2 { font-size: 22px; line-height: 1.25; overflow-wrap: anywhere }
 em { color: var(--tone); font-style: normal }
+
+@media (height < 780px) {
+  .verdict { min-height: 84px; padding-block: 6px }
+}
+
+@media (width < 640px) {
+  .verdict { flex-wrap: wrap; gap: 10px; padding: 12px }
+  .score { display: none }
+  .words { flex-basis: 100% }
+  h2 { font-size: 18px }
+}
