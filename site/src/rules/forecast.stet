@@ -65,6 +65,8 @@ pub fn forecast_with_refill(day: Day, position: Size) -> List<Visit> {
 
   var trial = copy day
   _ = trial.add_refill(position)
+
+  // The two rounds have the same stops up to the refill.
   proof later_stops_change_nothing_earlier(day, trial, position)
   forecast(trial)
 }

@@ -96,6 +96,7 @@ pub fn all_steps(day: Day) -> List<Step> {
   start = at_departure(day.rates)
   var steps: List<Step> = [Step { visit: none, phase: :departure, change: start, after: start }]
   for stop in day.stops {
+    // Each stop carries on from the last reading, so joining its steps on keeps the sum.
     invariant steps.size >= 1 and add_up(Levels {}, steps)
 
     steps.append(steps_of(day.rates, steps[steps.size - 1].after, stop))
