@@ -30,3 +30,9 @@ test "dragging a dog to the front changes who's left out" {
   expect names(tab) == ["Moose", "Biscuit", "Juno", "Pickle", "Olive", "Willow"]
   expect headline(tab) == "Juno is the first dog you couldn't finish"
 }
+
+test "running out is red, and needing the reserve is amber" {
+  tab = open_tab("/")
+  expect tab.texts(css(".stop[data-tone=short] strong")) == ["Moose"]
+  expect tab.texts(css(".stop[data-tone=tight] strong")) == ["Willow"]
+}

@@ -1,5 +1,5 @@
 import test_tabs { css, open_tab }
-import ../helpers { gauges }
+import ../helpers { gauges, names }
 
 with test_tabs
 
@@ -53,4 +53,22 @@ test "the arrow keys move along a trace and between traces, and stop at the ends
   for key in ["left", "up", "right", "right", "down"] { tab.press(key) }
   expect tab.is_focused("Waste tank at Biscuit · Wash")
   expect gauges(tab) == ["132.3 L", "7.0 L", "4934 Wh"]
+}
+
+test "a dashed line runs from the level before its step to the level after it" {
+  tab = open_tab("/")
+
+  // Moose's wash is the 14th of 24 columns, and would take the battery from 3284 to 3082 Wh.
+  line = css("[data-resource=battery] line:first-of-type")
+  ends = ["x1", "y1", "x2", "y2"].filter_map(name => tab.attribute(line, name)?.to_float())
+  expect ends.map(end => end.to_fixed(2)) == ["54.17", "37.46", "58.33", "40.69"]
+}
+
+test "every stop's steps stay under its card once there's a refill" {
+  tab = open_tab("/")
+  tab.click("Try a refill before Pickle")
+  for i, name in names(tab) {
+    above = tab.bounding_box(css(".cards li:nth-child({i + 1})"))
+    expect (tab.bounding_box("Battery at {name} · Drive").x - above.x).abs() < 1.0
+  }
 }
