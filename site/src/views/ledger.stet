@@ -21,7 +21,7 @@ pub view Ledger() {
   <section class="ledger panel">
     <header>
       <h2>"Every step, added up"</h2>
-      <p class="note">"Each reading is the one above it, plus the change beside it."</p>
+      <p class="note">"Each reading is the one above it, plus its own change."</p>
     </header>
     <data_table.Table table={@table} label="Every step" cards={false} class="entries">
       view cell(entry, field) {
