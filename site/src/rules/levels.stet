@@ -1,6 +1,6 @@
 // The three things that the van can run out of, and how much of each it has.
 import ./rates { Rate, Rates }
-import ./units { Unit }
+import ./units { Unit, is_rounded_down, is_rounded_up }
 
 pub table Resource | label: Str    | unit: Unit  | capacity: Rate | start: Rate    | reserve: Rate {
   fresh            | "Fresh water" | :litres     | :fresh_tank    | :fresh_start   | :fresh_reserve
@@ -44,11 +44,15 @@ pub fn Levels.is_in_reserve(self, rates: Rates, resource: Resource) -> Bool {
   @available(rates, resource) < rates.get(resource.reserve)
 }
 
-// Each level is rounded in the direction that leaves her less.
 pub fn at_departure(rates: Rates) -> Levels {
   claim 0 <= result.fresh <= rates.get(:fresh_tank)
   claim 0 <= result.waste <= rates.get(:waste_tank)
   claim 0 <= result.battery <= rates.get(:battery)
+
+  // Each level is rounded in the direction that leaves her less.
+  claim is_rounded_down(result.fresh, rates.get(:fresh_tank) * rates.get(:fresh_start), 100)
+  claim is_rounded_up(result.waste, rates.get(:waste_tank) * rates.get(:waste_start), 100)
+  claim is_rounded_down(result.battery, rates.get(:battery) * rates.get(:battery_start), 100)
 
   Levels {
     fresh: rates.get(:fresh_tank) * rates.get(:fresh_start) / 100,

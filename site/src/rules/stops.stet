@@ -22,7 +22,7 @@ pub table Dirt | label: Str | factor: Rate {
   muddy        | "Muddy"    | :muddy
 }
 
-// These are in tenths of a minute. No usual rinse, scaled for size and dirt, is over the longest.
+// These are in tenths of a minute.
 pub const longest_rinse = 600
 pub const longest_wait = 1800
 

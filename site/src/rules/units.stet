@@ -11,6 +11,16 @@ pub table Unit         | symbol: Str | has_tenths: Bool {
   watt_hours_per_litre | " Wh/L"     | false
 }
 
+// Whether `amount` is the nearest whole number at or above top ÷ bottom.
+pub spec fn is_rounded_up(amount: Int, top: Int, bottom: Int) -> Bool {
+  top <= amount * bottom < top + bottom
+}
+
+// Whether `amount` is the nearest whole number at or below top ÷ bottom.
+pub spec fn is_rounded_down(amount: Int, top: Int, bottom: Int) -> Bool {
+  top - bottom < amount * bottom <= top
+}
+
 // The bare number, as it's typed in a field.
 pub fn Unit.digits(self, amount: Int) -> Text {
   sign = if amount < 0 { "−" } else { "" }

@@ -39,3 +39,25 @@ test "she may leave with tanks that are part full" {
   rates.set(:battery_start, 80)
   expect levels.at_departure(rates) == Levels { fresh: 700, waste: 400, battery: 4000 }
 }
+
+test "a part-full tank that doesn't divide exactly is rounded against her" {
+  var rates = Rates()
+  for rate in [Rate.fresh_tank, :waste_tank, :battery] { rates.set(rate, 1001) }
+  rates.set(:fresh_start, 99)
+  rates.set(:waste_start, 1)
+  rates.set(:battery_start, 99)
+
+  // Unrounded, these are 990.99, 10.01 and 990.99.
+  expect levels.at_departure(rates) == Levels { fresh: 990, waste: 11, battery: 990 }
+}
+
+test "the usual rinse reaches each end of a dog's own slider" {
+  var least = Rates(), most = Rates()
+  for rate in Rate.all {
+    least.set(rate, rate.low)
+    most.set(rate, rate.high)
+  }
+
+  expect usual_rinse_time(least, juno) == 1
+  expect usual_rinse_time(most, juno) == longest_rinse
+}
