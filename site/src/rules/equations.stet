@@ -30,7 +30,10 @@ pub table Operator | symbol: Str {
 // The operators apply from left to right.
 pub data Formula { first: Term, rest: List<(Operator, Term)> = [] }
 
-pub data Equation { answer: Term, formula: Formula }
+pub type Rounding = exact | up | down
+
+// `may_round` is the one way in which the answer may differ from the formula's true value.
+pub data Equation { answer: Term, formula: Formula, may_round: Rounding = :exact }
 
 pub fn Formula.new(take first: Term) -> Formula { Formula { first } }
 
@@ -41,6 +44,10 @@ pub fn Formula.then(take self, operator: Operator, take term: Term) -> Formula {
 
 pub fn Formula.gives(take self, label: Str, unit: Unit, amount: Int) -> Equation {
   Equation { answer: Term { label, unit, amount }, formula: self }
+}
+
+pub fn Equation.rounded(take self, direction: Rounding) -> Equation {
+  Equation { ..self, may_round: direction }
 }
 
 pub fn Formula.terms(self) -> List<Term> { [@first] + @rest.map(((_, term)) => term) }
@@ -65,16 +72,21 @@ fn Fraction.apply(self, operator: Operator, other: Fraction) -> Fraction {
   }
 }
 
-pub type Rounding = exact | up | down
-
 // How the answer differs from the formula's true value. The answer comes from the forecast and not
-// from the formula, so this panics if they differ by more than rounding, sooner than show a false
-// sum.
+// from the formula, so this panics if they differ by more than rounding, or in her favor, sooner
+// than show a false sum.
 pub fn Equation.rounding(self) -> Rounding {
+  @checked_rounding() else panic("an equation doesn't add up")
+}
+
+fn Equation.checked_rounding(self) -> Rounding? {
   var value = @formula.first.exactly()
   for (operator, term) in @formula.rest { value = value.apply(operator, term.exactly()) }
 
   excess = @answer.amount * value.bottom - value.top * @answer.exactly().bottom
-  if excess.abs() >= value.bottom { panic("an equation doesn't add up") }
-  if excess > 0 { :up } else if excess < 0 { :down } else { :exact }
+  if excess.abs() >= value.bottom { return none }
+  if excess == 0 { return :exact }
+
+  direction: Rounding = if excess > 0 { :up } else { :down }
+  if direction == @may_round { direction } else { none }
 }

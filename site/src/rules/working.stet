@@ -44,7 +44,8 @@ fn Sheet.changed(self, operator: Operator, take reasons: List<Equation>) -> List
 }
 
 fn Sheet.departure(self) -> List<Equation> {
-  [@reading(Formula(@rate(@resource.capacity)).then(:times, @rate(@resource.start)))]
+  share = Formula(@rate(@resource.capacity)).then(:times, @rate(@resource.start))
+  [@reading(share).rounded(if @resource == :waste { :up } else { :down })]
 }
 
 fn Sheet.drive(self, time: Wait) -> List<Equation> {
@@ -86,7 +87,7 @@ fn Sheet.running(self, power: Rate, time: Term) -> Formula {
 
 fn Sheet.charging(self, power: Rate, time: Term) -> List<Equation> {
   energy = usage.energy_offered(@rates, power, time.amount)
-  offered = @running(power, time).gives("Charge on offer", :watt_hours, energy)
+  offered = @running(power, time).gives("Charge on offer", :watt_hours, energy).rounded(:down)
 
   space = @rates.get(:battery) - @before().amount
   room = Formula(@rate(:battery)).then(:minus, @before()).gives("Room for it", :watt_hours, space)
@@ -98,14 +99,15 @@ fn Sheet.charging(self, power: Rate, time: Term) -> List<Equation> {
 fn Sheet.spray(self, dog: Dog) -> List<Equation> {
   (time, timing) = if @step.phase == :rinse { @rinse_time(dog) } else { @wash_time(dog) }
   litres = -@step.change.fresh
-  water =
-    Formula(time).then(:times, @rate(:flow)).gives("{@step.phase.label} water", :litres, litres)
+  flowing = Formula(time).then(:times, @rate(:flow))
+  water = flowing.gives("{@step.phase.label} water", :litres, litres).rounded(:up)
 
   match @resource {
     :fresh => @changed(:minus, [water, timing])
     :waste => {
       share = Formula(water.answer).then(:times, @rate(:drained))
-      @changed(:plus, [share.gives("Down the drain", :litres, @step.change.waste), water, timing])
+      drained = share.gives("Down the drain", :litres, @step.change.waste).rounded(:up)
+      @changed(:plus, [drained, water, timing])
     }
     :battery => @changed(:minus, @spray_energy(time, water.answer) + [water, timing])
   }
@@ -114,10 +116,12 @@ fn Sheet.spray(self, dog: Dog) -> List<Equation> {
 fn Sheet.spray_energy(self, time: Term, water: Term) -> List<Equation> {
   // The time's slider comes further down, with the water.
   pumping = @running(:pump, Term { ..time, source: :worked_out })
-  pump = pumping.gives("Pump", :watt_hours, usage.energy_used(@rates, :pump, time.amount))
+  to_pump = usage.energy_used(@rates, :pump, time.amount)
+  pump = pumping.gives("Pump", :watt_hours, to_pump).rounded(:up)
 
   heating = Formula(water).then(:times, @rate(:heater))
-  heater = heating.gives("Heater", :watt_hours, usage.heating_energy(@rates, water.amount))
+  to_heat = usage.heating_energy(@rates, water.amount)
+  heater = heating.gives("Heater", :watt_hours, to_heat).rounded(:up)
 
   both = Formula(pump.answer).then(:plus, heater.answer)
   [both.gives("Charge used", :watt_hours, -@step.change.battery), pump, heater]
@@ -128,8 +132,8 @@ fn Sheet.scaled_for(self, dog: Dog, usual: Rate) -> Formula {
 }
 
 fn Sheet.wash_time(self, dog: Dog) -> (Term, Equation) {
-  timing =
-    @scaled_for(dog, dog.coat.wash).gives("Wash time", :minutes, usage.wash_time(@rates, dog))
+  scaled = @scaled_for(dog, dog.coat.wash)
+  timing = scaled.gives("Wash time", :minutes, usage.wash_time(@rates, dog)).rounded(:up)
   (timing.answer, timing)
 }
 
@@ -144,15 +148,15 @@ fn Sheet.rinse_time(self, dog: Dog) -> (Term, Equation) {
   }
 
   usual = usage.usual_rinse_time(@rates, dog)
-  (time, @scaled_for(dog, dog.coat.rinse).gives(usual_label, :minutes, usual))
+  (time, @scaled_for(dog, dog.coat.rinse).gives(usual_label, :minutes, usual).rounded(:up))
 }
 
 fn Sheet.dry(self, dog: Dog) -> List<Equation> {
   if @resource != :battery { return @unchanged() }
   scaled = Formula(@rate(dog.coat.dry)).then(:times, @rate(dog.size.factor))
-  timing = scaled.gives("Blow-dry time", :minutes, usage.dry_time(@rates, dog))
+  timing = scaled.gives("Blow-dry time", :minutes, usage.dry_time(@rates, dog)).rounded(:up)
   used = @running(:dryer, timing.answer).gives("Charge used", :watt_hours, -@step.change.battery)
-  @changed(:minus, [used, timing])
+  @changed(:minus, [used.rounded(:up), timing])
 }
 
 fn Sheet.skip(self, dog: Dog) -> List<Equation> {

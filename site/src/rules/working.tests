@@ -4,14 +4,6 @@ import ./margins { margin }
 import ./steps { all_steps }
 import ./stops { Purpose }
 
-test "an equation knows which way its answer was rounded" {
-  time = Term { label: "Time", unit: :minutes, amount: 105 }
-  water = Formula(time).then(:times, Term { label: "Flow", unit: :litres_a_minute, amount: 35 })
-  expect water.gives("Water", :litres, 368).rounding() == :up
-  expect water.gives("Water", :litres, 367).rounding() == :down
-  expect Formula(time).then(:plus, time).gives("Twice", :minutes, 210).rounding() == :exact
-}
-
 test "every reading's working adds up, and leaves no figure unexplained" (
   rates: List<(Rate, u16)>,
   stops: List<(u8, Wait, Purpose)>,
@@ -22,7 +14,7 @@ test "every reading's working adds up, and leaves no figure unexplained" (
       equations = working(day.rates, step, resource)
       expect equations[0].answer.amount == step.after.get(resource)
       for i, equation in equations {
-        _ = equation.rounding()  // This panics unless the equation holds.
+        _ = equation.rounding()  // This panics if it's false, or rounded in her favor.
         for term in equation.formula.terms() { expect is_explained(term, equations[i + 1..]) }
       }
     }
