@@ -1,5 +1,7 @@
-import test_tabs { css, open_blank_tab, open_tab }
-import ./helpers { names }
+import json
+import test_tabs { css, open_tab }
+import ./helpers { names, open_saved }
+import ./rules/day { sample_day }
 
 with test_tabs
 
@@ -37,10 +39,19 @@ test "a round that's wider than the screen scrolls to a new dog" {
 }
 
 test "a saved day that can't be read gives way to the sample" {
-  tab = open_blank_tab()
-  tab.store(:local, "day", "not a day")
-  tab.visit("/")
-  expect names(tab).size == 6
+  expect names(open_saved("not a day")).size == 6
+}
+
+test "a saved day in which Biscuit has Moose's id doesn't give Biscuit his trouble" {
+  tab = open_saved(json.encode(sample_day()).replace(`"id":1`, `"id":4`))
+  expect tab.texts(css(".stop"))[0] == "Biscuit Medium, tidy curly coat Safe to start"
+}
+
+test "a saved day with the largest id there is still takes a refill" {
+  saved = json.encode(sample_day()).replace("Biscuit", "Fern")
+  tab = open_saved(saved.replace(`"id":1`, `"id":9223372036854775807`))
+  tab.click("Try a refill before Juno")
+  expect names(tab)[..3] == ["Fern", "Refill stop", "Juno"]
 }
 
 test "random use breaks nothing" {

@@ -3,16 +3,18 @@ import test_tabs { BrowserTab, css, open_blank_tab }
 import ./rules/day { Day, sample_day }
 import ./rules/rates { Amount, Rate }
 
-pub fn open_day(day: Day) -> BrowserTab {
+pub fn open_day(day: Day) -> BrowserTab { open_saved(json.encode(day)) }
+
+pub fn open_saved(text: Str) -> BrowserTab {
   tab = open_blank_tab()
-  tab.store(:local, "day", json.encode(day))
+  tab.store(:local, "day", text)
   tab.visit("/")
   tab
 }
 
 pub fn open_sample_with(rates: [(Rate, Amount)]) -> BrowserTab {
   var day = sample_day()
-  for (rate, amount) in rates { day.rates.set(rate, amount) }
+  for (rate, amount) in rates { day.set_rate(rate, amount) }
   open_day(day)
 }
 

@@ -36,30 +36,17 @@ pub live best_refill = refills.best(@refill_trials, @safe_count)
 pub live can_undo = @history.can_undo()
 pub live can_redo = @history.can_redo()
 
-pub fn set_rate(rate: Rate, amount: Amount) { adjust(it => it.rates.set(rate, amount)) }
+pub fn set_rate(rate: Rate, amount: Amount) { adjust(it => it.set_rate(rate, amount)) }
 
-pub fn set_own_rinse(id: Int, time: RinseTime) {
-  adjust(it => if it.position_of(id) is some(at) { it.set_own_rinse(at, time) })
-}
+pub fn set_own_rinse(id: Int, time: RinseTime) { adjust(it => it.set_own_rinse(id, time)) }
 
-pub fn use_usual_rinse(id: Int) {
-  change(it => if it.position_of(id) is some(at) { it.set_own_rinse(at, none) })
-}
+pub fn use_usual_rinse(id: Int) { change(it => it.set_own_rinse(id, none)) }
 
-pub fn set_drive(id: Int, time: Wait) {
-  adjust(it => if it.position_of(id) is some(at) { it.stops[at].drive = time })
-}
+pub fn set_drive(id: Int, time: Wait) { adjust(it => it.set_drive(id, time)) }
 
-pub fn set_plugged_in(id: Int, time: Wait) {
-  adjust(it => {
-    at = it.position_of(id) else return
-    if edit it.stops[at].purpose is :refill(service) { service.plugged_in = time }
-  })
-}
+pub fn set_plugged_in(id: Int, time: Wait) { adjust(it => it.set_plugged_in(id, time)) }
 
-pub fn set_purpose(id: Int, purpose: Purpose) {
-  change(it => if it.position_of(id) is some(at) { it.stops[at].purpose = purpose })
-}
+pub fn set_purpose(id: Int, purpose: Purpose) { change(it => it.set_purpose(id, purpose)) }
 
 // Returns the new stop's id.
 pub fn add_dog(dog: Dog, drive: Wait) -> Int {
@@ -73,15 +60,15 @@ pub fn add_refill(position: Size) -> Int {
   @today.stops[position].id
 }
 
-pub fn clear_round() { change(it => it.stops.clear()) }
+pub fn clear_round() { change(it => it.clear_round()) }
 
-pub fn load_sample_round() { change(it => it.stops = sample_day().stops) }
+pub fn load_sample_round() { change(it => it.load_sample_round()) }
 
-pub fn load_sample_rates() { change(it => it.rates = sample_day().rates) }
+pub fn load_sample_rates() { change(it => it.load_sample_rates()) }
 
-pub fn remove_stop(id: Int) { change(it => it.stops.retain(stop => stop.id != id)) }
+pub fn remove_stop(id: Int) { change(it => it.remove(id)) }
 
-pub fn move_stop(move: Move<Int>) { change(it => move.apply(edit it.stops, stop => stop.id)) }
+pub fn move_stop(move: Move<Int>) { change(it => it.reorder(move)) }
 
 // Makes a change that's undone by itself.
 fn change(make_change: pure fn(edit Day)) {

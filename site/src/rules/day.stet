@@ -1,15 +1,35 @@
 // All that the groomer has entered, and the changes that she can make to it.
 import json { Json }
-import ./rates { Rates }
+import extra/sortable/moves { Move }
+import ./rates { Amount, Rate, Rates }
 import ./stops { Dog, Purpose, Refill, RinseTime, Stop, Wait }
 
 pub const usual_drive = 150
 
-pub data Day { rates: Rates, stops: List<Stop> }
+pub type Day { pub readonly rates: Rates, pub readonly stops: List<Stop> }
+  // An id names just one stop. A saved day that breaks this isn't loaded.
+  // allow(slow-guard): A round is one day's work, and trying its refills is quadratic anyway.
+  claim every later in 0..@stops.size {
+    every earlier in 0..later { @stops[earlier].id != @stops[later].id }
+  }
 
 pub Day is Json
 
-pub fn Day.position_of(self, id: Int) -> Size? { @stops.find_where(stop => stop.id == id) }
+pub fn Day.position_of(self, id: Int) -> Size? {
+  claim every i in 0..@stops.size { (result == i) == (@stops[i].id == id) }
+  claim if result is some(at) { at < @stops.size }
+
+  @stops.find_where(stop => stop.id == id)
+}
+
+// This doesn't count on from the largest id, since a saved one could be the largest Int.
+fn Day.unused_id(self) -> Int {
+  claim every stop in @stops { stop.id != result }
+
+  var id = @stops.size + 1
+  while @position_of(id) is not none { id += 1 }
+  id
+}
 
 // Puts a new stop at `position`, and returns its id.
 pub fn Day.add(edit self, position: Size, drive: Wait, take purpose: Purpose) -> Int {
@@ -21,7 +41,7 @@ pub fn Day.add(edit self, position: Size, drive: Wait, take purpose: Purpose) ->
   claim @stops[position + 1..] == (old @stops)[position..]
   claim identical(@rates, old @rates)
 
-  id = (@stops.map(stop => stop.id).max() else 0) + 1
+  id = @unused_id()
   @stops.insert(position, Stop { id, drive, purpose })
   id
 }
@@ -34,19 +54,84 @@ pub fn Day.add_refill(edit self, position: Size) -> Int {
 }
 
 // Gives one dog a rinse time of its own, or with none, puts it back on the usual figure.
-pub fn Day.set_own_rinse(edit self, position: Size, time: RinseTime?) {
-  require position < @stops.size
-  claim if (old @stops)[position].purpose is :dog(dog) {
-    @stops[position].purpose == :dog(Dog { ..dog, own_rinse: time })
+pub fn Day.set_own_rinse(edit self, id: Int, time: RinseTime?) {
+  claim @stops.size == old @stops.size
+  claim every i, stop in old @stops {
+    if stop.id == id and stop.purpose is :dog(dog) {
+      @stops[i] == Stop { ..stop, purpose: :dog(Dog { ..dog, own_rinse: time }) }
+    } else {
+      @stops[i] == stop
+    }
   }
 
-  // Her usual figures are left alone, and so is every other dog.
+  // Her usual figures are left alone.
   claim identical(@rates, old @rates)
-  claim @stops.size == old @stops.size
-  claim every i in 0..@stops.size { i == position or @stops[i] == (old @stops)[i] }
 
+  position = @position_of(id) else return
   if edit @stops[position].purpose is :dog(dog) { dog.own_rinse = time }
 }
+
+pub fn Day.set_drive(edit self, id: Int, time: Wait) {
+  claim identical(@rates, old @rates) and @stops.size == old @stops.size
+  claim every i, stop in old @stops {
+    @stops[i] == if stop.id == id { Stop { ..stop, drive: time } } else { stop }
+  }
+
+  position = @position_of(id) else return
+  @stops[position].drive = time
+}
+
+pub fn Day.set_purpose(edit self, id: Int, purpose: Purpose) {
+  claim identical(@rates, old @rates) and @stops.size == old @stops.size
+  claim every i, stop in old @stops {
+    @stops[i] == if stop.id == id { Stop { ..stop, purpose } } else { stop }
+  }
+
+  position = @position_of(id) else return
+  @stops[position].purpose = purpose
+}
+
+pub fn Day.set_plugged_in(edit self, id: Int, time: Wait) {
+  claim identical(@rates, old @rates) and @stops.size == old @stops.size
+  claim every i, stop in old @stops {
+    if stop.id == id and stop.purpose is :refill(service) {
+      @stops[i] == Stop { ..stop, purpose: :refill(Refill { ..service, plugged_in: time }) }
+    } else {
+      @stops[i] == stop
+    }
+  }
+
+  position = @position_of(id) else return
+  if edit @stops[position].purpose is :refill(service) { service.plugged_in = time }
+}
+
+pub fn Day.remove(edit self, id: Int) {
+  claim identical(@rates, old @rates)
+  claim @stops == (old @stops).filter(stop => stop.id != id)
+
+  @stops.retain(stop => stop.id != id)
+}
+
+pub fn Day.reorder(edit self, move: Move<Int>) {
+  claim identical(@rates, old @rates) and is_permutation(@stops, old @stops)
+
+  move.apply(edit @stops, stop => stop.id)
+}
+
+pub fn Day.clear_round(edit self) { @stops.clear() }
+
+pub fn Day.load_sample_round(edit self) { @stops = sample_day().stops }
+
+pub fn Day.set_rate(edit self, rate: Rate, amount: Amount) {
+  require rate.allows(amount)
+
+  // A dog keeps its own rinse time, whatever becomes of the usual one.
+  claim @stops == old @stops
+
+  @rates.set(rate, amount)
+}
+
+pub fn Day.load_sample_rates(edit self) { @rates = Rates() }
 
 // The round on a first visit. The water runs out on its fourth dog, so there's something to solve.
 pub fn sample_day() -> Day {

@@ -17,9 +17,9 @@ test "the sample round, worked out by hand" {
 test "a dog that leaves exactly the reserve is safe, and with a hair less it isn't" {
   (rate, just_enough) = each((Rate.fresh_tank, 1051), (Rate.waste_tank, 915), (Rate.battery, 2416))
   var day = sample_day()
-  day.rates.set(rate, just_enough)
+  day.set_rate(rate, just_enough)
   expect not forecast(day)[2].is_skipped
-  day.rates.set(rate, just_enough - 1)
+  day.set_rate(rate, just_enough - 1)
   expect forecast(day)[2].is_skipped
 }
 
@@ -31,7 +31,7 @@ test "a refill helps only the dogs after it, and may come too early" {
 
 test "a van that leaves below its reserve can start no dog" {
   var day = sample_day()
-  day.rates.set(:fresh_start, 10)
+  day.set_rate(:fresh_start, 10)
   expect count_safe(forecast(day)) == 0
 }
 
@@ -40,5 +40,7 @@ test "a refill stop isn't counted as a safe dog" {
 }
 
 test "an empty round has no visits" {
-  expect forecast(Day { ..sample_day(), stops: [] }).is_empty()
+  var day = sample_day()
+  day.clear_round()
+  expect forecast(day).is_empty()
 }

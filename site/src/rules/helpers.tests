@@ -6,7 +6,7 @@ import ./stops { Purpose, Wait }
 pub fn varied_day(rates: [(Rate, u16)], stops: [(u8, Wait, Purpose)]) -> Day {
   var day = sample_day()
   for (rate, pick) in rates {
-    day.rates.set(rate, rate.low + pick % (rate.high - rate.low + 1))
+    day.set_rate(rate, rate.low + pick % (rate.high - rate.low + 1))
   }
 
   for (pick, drive, purpose) in stops { _ = day.add(pick % (day.stops.size + 1), drive, purpose) }

@@ -1,6 +1,6 @@
 import test_tabs { BrowserTab, css, open_tab }
 import ../helpers { gauges, headline, open_day, open_sample_with }
-import ../rules/day { Day, sample_day }
+import ../rules/day { sample_day }
 
 with test_tabs
 
@@ -46,7 +46,9 @@ test "a round that works says what's left at the end" {
 }
 
 test "an empty round asks for dogs" {
-  tab = open_day(Day { ..sample_day(), stops: [] })
+  var day = sample_day()
+  day.clear_round()
+  tab = open_day(day)
   expect headline(tab) == "No dogs are booked yet"
   expect gauges(tab) == ["140.0 L", "0.0 L", "5000 Wh"]
 }
