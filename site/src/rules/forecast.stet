@@ -1,12 +1,18 @@
 // Follows the van through the whole round.
 import ./day { Day }
 import ./levels { at_departure }
-import ./visits { Visit, fits_the_van, is_safe, keeps_reserve, visit }
+import ./visits { Visit, fits_the_van, is_accounted_for, is_safe, keeps_reserve, visit }
 
 pub fn forecast(day: Day) -> List<Visit> {
+  claim never panics
   claim result.size == day.stops.size
+  claim every i, made in result { made.stop == day.stops[i] }
 
   // Each visit begins with what the one before it left.
+  claim every i, made in result {
+    made.setting_off == if i == 0 { at_departure(day.rates) } else { result[i - 1].leaving }
+  }
+
   claim every i in 0..result.size {
     result[i] == visit(
       day.rates,
@@ -14,6 +20,8 @@ pub fn forecast(day: Day) -> List<Visit> {
       day.stops[i],
     )
   }
+
+  claim every made in result { is_accounted_for(day.rates, made) }
 
   // A dog is skipped exactly when it isn't safe with what she has on arriving.
   claim every made in result {
@@ -33,6 +41,8 @@ pub fn forecast(day: Day) -> List<Visit> {
 
   var made = List<Visit>(), levels = at_departure(day.rates)
   for stop in day.stops {
+    invariant fits_the_van(day.rates, levels)
+
     next = visit(day.rates, levels, stop)
     levels = next.leaving
     made.push(next)

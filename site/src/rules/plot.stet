@@ -29,6 +29,10 @@ fn Scale.y(self, level: Int) -> F64 {
 }
 
 pub fn plot(rates: Rates, steps: [Step], resource: Resource) -> Plot {
+  // A gauge reads the segment at the selected step's position.
+  claim result.segments.size == steps.size
+  claim every i, segment in result.segments { segment.step == steps[i] }
+
   capacity = rates.get(resource.capacity)
   reserve = rates.get(resource.reserve)
   scale = scale_for(steps.map(step => step.after.get(resource)), capacity)

@@ -1,10 +1,11 @@
 // The round as one list of steps. The gauges, the traces and the ledger are all drawn from it.
 import ./day { Day }
+import ./forecast { forecast }
 import ./levels { Levels, at_departure }
 import ./rates { Rates }
-import ./stops { Dog, Stop }
+import ./stops { Dog }
 import ./usage
-import ./visits { Visit, visit, whole_groom }
+import ./visits { Visit, is_accounted_for, whole_groom }
 
 pub table Phase | label: Str {
   departure     | "Start of the day"
@@ -45,18 +46,15 @@ pub fn grooming_changes(rates: Rates, dog: Dog) -> List<(Phase, Levels)> {
 
 // A skipped dog keeps its wash, rinse and blow-dry, so that she can see where they go wrong. One
 // more step then gives back all that they took.
-fn steps_of(rates: Rates, setting_off: Levels, stop: Stop) -> List<Step> {
-  claim result.size >= 2 and add_up(setting_off, result)
+fn steps_of(rates: Rates, made: Visit) -> List<Step> {
+  proved require is_accounted_for(rates, made)
+  claim result.size == step_count(made) and add_up(made.setting_off, result)
+  claim shows(rates, made, result, 0)
+  claim every step in result { step.visit == made }
 
-  // The steps agree with the levels that the verdicts go by.
-  claim if visit(rates, setting_off, stop) returns expected {
-    result[0].after == expected.arriving and result[result.size - 1].after == expected.leaving
-  }
-
-  made = visit(rates, setting_off, stop)
   var steps = List<Step>()
-  add_step(edit steps, made, :drive, usage.drive(rates, setting_off, stop.drive))
-  match stop.purpose {
+  add_step(edit steps, made, :drive, usage.drive(rates, made.setting_off, made.stop.drive))
+  match made.stop.purpose {
     :refill(service) =>
       add_step(edit steps, made, :refill, usage.refill(rates, made.arriving, service))
     :dog(dog) => {
@@ -90,16 +88,74 @@ spec fn follows(before: Levels, step: Step) -> Bool {
     and step.after.battery == before.battery + step.change.battery
 }
 
+pub spec fn step_count(made: Visit) -> Int {
+  if made.stop.purpose is :refill(_) { 2 } else if made.is_skipped { 5 } else { 4 }
+}
+
+// How many steps there are up to the end of these visits, counting the departure.
+pub spec fn steps_through(visits: [Visit]) -> Int { 1 + visits.sum(step_count) }
+
+// Whether this visit's steps begin at `first`, and agree with the levels that its verdict goes by.
+pub spec fn shows(rates: Rates, made: Visit, steps: [Step], first: Int) -> Bool {
+  last = first + step_count(made) - 1
+  0 <= first
+    and last < steps.size
+    and is_step(steps[first], made, :drive)
+    and steps[first].after == made.arriving
+    and steps[last].after == made.leaving
+    and match made.stop.purpose {
+      :refill(_) => is_step(steps[last], made, :refill)
+      :dog(dog) => {
+        (wash, rinse, dry) = (steps[first + 1], steps[first + 2], steps[first + 3])
+        is_step(wash, made, :wash)
+          and wash.change == usage.wash(rates, dog)
+          and is_step(rinse, made, :rinse)
+          and rinse.change == usage.rinse(rates, dog)
+          and is_step(dry, made, :dry)
+          and dry.change == usage.dry(rates, dog)
+          and (not made.is_skipped or is_step(steps[last], made, :skip))
+      }
+    }
+}
+
+pub spec fn is_step(step: Step, made: Visit, phase: Phase) -> Bool {
+  step.visit == made and step.phase == phase
+}
+
 pub fn all_steps(day: Day) -> List<Step> {
   claim result.size >= 1 and add_up(Levels {}, result)
+  claim result[0].phase == :departure and result[0].after == at_departure(day.rates)
+
+  // The rest are the steps of each visit in the forecast, in order, and no others.
+  claim if forecast(day) returns visits {
+    result.size == steps_through(visits)
+      and every i, made in visits { shows(day.rates, made, result, steps_through(visits[..i])) }
+  }
+
+  claim if forecast(day) returns visits {
+    every step in result {
+      if step.visit is some(made) { visits.has(made) }
+    }
+  }
 
   start = at_departure(day.rates)
+  visits = forecast(day)
   var steps: List<Step> = [Step { visit: none, phase: :departure, change: start, after: start }]
-  for stop in day.stops {
+  for at, made in visits {
     // Each stop carries on from the last reading, so joining its steps on keeps the sum.
     invariant steps.size >= 1 and add_up(Levels {}, steps)
+    invariant steps[steps.size - 1].after == if at == 0 { start } else { visits[at - 1].leaving }
+    invariant steps[0].phase == :departure and steps[0].after == start
+    invariant steps.size == steps_through(visits[..at])
+    invariant every i in 0..at {
+      shows(day.rates, visits[i], steps, steps_through(visits[..i]))
+    }
 
-    steps.append(steps_of(day.rates, steps[steps.size - 1].after, stop))
+    invariant every step in steps {
+      if step.visit is some(it) { visits.has(it) }
+    }
+
+    steps.append(steps_of(day.rates, made))
   }
 
   steps

@@ -97,12 +97,14 @@ spec fn covers_spraying(rates: Rates, change: Levels, time: Int) -> Bool {
 }
 
 pub fn wash(rates: Rates, dog: Dog) -> Levels {
+  claim never panics
   claim covers_spraying(rates, result, rates.get(dog.coat.wash) * size_and_dirt(rates, dog))
 
   spraying(rates, wash_time(rates, dog))
 }
 
 pub fn rinse(rates: Rates, dog: Dog) -> Levels {
+  claim never panics
   claim if dog.own_rinse is some(own) {
     covers_spraying(rates, result, own * 10_000)
   } else {

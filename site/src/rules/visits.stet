@@ -20,6 +20,8 @@ pub data Check { resource: Resource, available: Int, needed: Int, reserve: Int }
 pub fn Check.spare(self) -> Int { @available - @needed - @reserve }
 
 pub fn whole_groom(rates: Rates, dog: Dog) -> Levels {
+  claim never panics
+
   usage.wash(rates, dog).plus(usage.rinse(rates, dog)).plus(usage.dry(rates, dog))
 }
 
@@ -59,7 +61,20 @@ pub fn is_safe(rates: Rates, arriving: Levels, dog: Dog) -> Bool {
   Resource.all.all(resource => check(rates, arriving, dog, resource).spare() >= 0)
 }
 
+// Whether the levels move by just the drive, and then by just what she does at the stop.
+pub spec fn is_accounted_for(rates: Rates, made: Visit) -> Bool {
+  fits_the_van(rates, made.setting_off)
+    and made.arriving
+      == made.setting_off.plus(usage.drive(rates, made.setting_off, made.stop.drive))
+    and made.leaving == match made.stop.purpose {
+      :refill(service) => made.arriving.plus(usage.refill(rates, made.arriving, service))
+      :dog(_) if made.is_skipped => made.arriving
+      :dog(dog) => made.arriving.plus(whole_groom(rates, dog))
+    }
+}
+
 pub fn visit(rates: Rates, setting_off: Levels, stop: Stop) -> Visit {
+  claim if fits_the_van(rates, setting_off) { is_accounted_for(rates, result) }
   claim if fits_the_van(rates, setting_off) {
     fits_the_van(rates, result.arriving) and fits_the_van(rates, result.leaving)
   }
