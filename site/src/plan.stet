@@ -8,7 +8,7 @@ import ./rules/rates { Amount, Rate }
 import ./rules/refills
 import ./rules/steps { all_steps }
 import ./rules/stops { Dog, Purpose, RinseTime, Wait }
-import ./rules/trouble { trouble_at }
+import ./rules/trouble
 
 var history = History<Day>.new()
 
@@ -22,13 +22,8 @@ pub live steps = all_steps(@today)
 pub live dog_count = @today.stops.count(stop => stop.is_dog())
 pub live visits = forecast(@today)
 pub live safe_count = count_safe(@visits)
-pub live first_skipped = @visits.first_where(visit => visit.is_skipped)
-
-pub live first_trouble = if @first_skipped is some(visit) {
-  trouble_at(@today.rates, @steps, visit.stop.id)
-} else {
-  none
-}
+pub live first_trouble = trouble.first_trouble(@today)
+pub live first_skipped = @first_trouble?.step.visit
 
 pub live refill_trials = refills.trials(@today)
 pub live best_refill = refills.best(@refill_trials, @safe_count)

@@ -1,7 +1,9 @@
 // Follows the van through the whole round.
 import ./day { Day }
 import ./levels { at_departure }
-import ./visits { Visit, fits_the_van, is_accounted_for, is_safe, keeps_reserve, visit }
+import ./visits {
+  Visit, fits_the_van, has_true_verdict, is_accounted_for, is_safe, keeps_reserve, visit,
+}
 
 pub fn forecast(day: Day) -> List<Visit> {
   claim never panics
@@ -21,7 +23,9 @@ pub fn forecast(day: Day) -> List<Visit> {
     )
   }
 
-  claim every made in result { is_accounted_for(day.rates, made) }
+  claim every made in result {
+    is_accounted_for(day.rates, made) and has_true_verdict(day.rates, made)
+  }
 
   // A dog is skipped exactly when it isn't safe with what she has on arriving.
   claim every made in result {

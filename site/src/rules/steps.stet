@@ -5,7 +5,7 @@ import ./levels { Levels, at_departure }
 import ./rates { Rates }
 import ./stops { Dog }
 import ./usage
-import ./visits { Visit, is_accounted_for, whole_groom }
+import ./visits { Visit, has_true_verdict, is_accounted_for, keeps_reserve, whole_groom }
 
 pub table Phase | label: Str {
   departure     | "Start of the day"
@@ -47,7 +47,7 @@ pub fn grooming_changes(rates: Rates, dog: Dog) -> List<(Phase, Levels)> {
 // A skipped dog keeps its wash, rinse and blow-dry, so that she can see where they go wrong. One
 // more step then gives back all that they took.
 fn steps_of(rates: Rates, made: Visit) -> List<Step> {
-  proved require is_accounted_for(rates, made)
+  proved require is_accounted_for(rates, made) and has_true_verdict(rates, made)
   claim result.size == step_count(made) and add_up(made.setting_off, result)
   claim shows(rates, made, result, 0)
   claim every step in result { step.visit == made }
@@ -104,7 +104,7 @@ pub spec fn shows(rates: Rates, made: Visit, steps: [Step], first: Int) -> Bool 
     and steps[first].after == made.arriving
     and steps[last].after == made.leaving
     and match made.stop.purpose {
-      :refill(_) => is_step(steps[last], made, :refill)
+      :refill(_) => is_step(steps[last], made, :refill) and not made.is_skipped
       :dog(dog) => {
         (wash, rinse, dry) = (steps[first + 1], steps[first + 2], steps[first + 3])
         is_step(wash, made, :wash)
@@ -113,6 +113,7 @@ pub spec fn shows(rates: Rates, made: Visit, steps: [Step], first: Int) -> Bool 
           and rinse.change == usage.rinse(rates, dog)
           and is_step(dry, made, :dry)
           and dry.change == usage.dry(rates, dog)
+          and made.is_skipped != keeps_reserve(rates, dry.after)
           and (not made.is_skipped or is_step(steps[last], made, :skip))
       }
     }

@@ -73,8 +73,18 @@ pub spec fn is_accounted_for(rates: Rates, made: Visit) -> Bool {
     }
 }
 
+// Whether it's skipped just if it's a dog whose groom would end inside a reserve.
+pub spec fn has_true_verdict(rates: Rates, made: Visit) -> Bool {
+  made.is_skipped
+    == (made.stop.purpose is :dog(dog)
+      and not keeps_reserve(rates, made.arriving.plus(whole_groom(rates, dog))))
+}
+
 pub fn visit(rates: Rates, setting_off: Levels, stop: Stop) -> Visit {
-  claim if fits_the_van(rates, setting_off) { is_accounted_for(rates, result) }
+  claim if fits_the_van(rates, setting_off) {
+    is_accounted_for(rates, result) and has_true_verdict(rates, result)
+  }
+
   claim if fits_the_van(rates, setting_off) {
     fits_the_van(rates, result.arriving) and fits_the_van(rates, result.leaving)
   }

@@ -52,3 +52,14 @@ test "an empty round asks for dogs" {
   expect headline(tab) == "No dogs are booked yet"
   expect gauges(tab) == ["140.0 L", "0.0 L", "5000 Wh"]
 }
+
+// At this flow, the round takes 3409 Wh out of the battery, whose reserve is 500.
+test "one watt-hour at the day's last step decides whether every dog is safe" {
+  tab = open_sample_with([(:flow, 20), (:battery, 3908)])
+  expect headline(tab) == "Willow is the first dog you couldn't safely finish"
+  expect reason(tab).ends_with("you need 1 Wh more charge.")
+  tab.click("Assumptions")
+  tab.type("Battery size, typed", "3909")
+  tab.press("enter")
+  expect headline(tab) == "You can finish every dog and keep your reserve"
+}
