@@ -49,8 +49,17 @@ pub fn Day.add(edit self, position: Size, drive: Wait, take purpose: Purpose) ->
 // A new refill stop is taken to be on the way, so that trying one adds no charge from a detour.
 pub fn Day.add_refill(edit self, position: Size) -> Int {
   require position <= @stops.size
+  claim @stops[position] == Stop { id: result, drive: 0, purpose: :refill(Refill {}) }
 
   @add(position, 0, :refill(Refill {}))
+}
+
+pub fn Day.with_refill(self, position: Size) -> Day {
+  require position <= @stops.size
+
+  var changed = copy self
+  _ = changed.add_refill(position)
+  changed
 }
 
 // Gives one dog a rinse time of its own, or with none, puts it back on the usual figure.

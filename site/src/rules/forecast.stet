@@ -71,14 +71,15 @@ pub proof fn later_stops_change_nothing_earlier(one: Day, other: Day, count: Siz
 // The forecast if a refill stop were added at `position`.
 pub fn forecast_with_refill(day: Day, position: Size) -> List<Visit> {
   require position <= day.stops.size
+  claim day.with_refill(position) returns _
+  claim result == forecast(day.with_refill(position))
 
   // A refill never rescues a dog that's earlier in the round.
   claim if forecast(day) returns without {
     every i in 0..position { result[i] == without[i] }
   }
 
-  var trial = copy day
-  _ = trial.add_refill(position)
+  trial = day.with_refill(position)
 
   // The two rounds have the same stops up to the refill.
   proof later_stops_change_nothing_earlier(day, trial, position)

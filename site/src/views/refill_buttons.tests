@@ -50,3 +50,17 @@ test "a double click adds one refill" {
   tab.double_click(css(".suggestion"))
   expect names(tab).size == 7 and tab.count(css(".suggestion")) == 1
 }
+
+// Only Moose is skipped here. With enough water for him, he takes the charge that Olive and Willow
+// need.
+test "each gap's count comes true, even where a refill leaves fewer dogs safe" {
+  tab = open_sample_with([(:fresh_tank, 1500), (:battery, 4400), (:alternator, 0)])
+  counts = tab.texts(css(".gap"))
+  expect counts == ["5/6", "4/6", "4/6", "5/6", "5/6"]
+  expect tab.texts(css(".score strong")) == ["5/6"] and tab.count(css(".suggestion")) == 0
+  for i, name in names(tab)[1..] {
+    tab.click("Try a refill before {name}")
+    expect tab.texts(css(".score strong")) == [counts[i]]
+    tab.click("Undo")
+  }
+}
