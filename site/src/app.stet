@@ -4,11 +4,19 @@ import widgets/shortcuts
 import widgets/toasts
 import widgets/tooltips
 import ./plan
+import ./rules/day { Day }
+import ./rules/rates { Rates }
 import ./views/add_dog { AddDog }
 import ./views/board { Board }
 import ./views/inspector { Inspector }
 import ./views/ledger { Ledger }
+import ./views/slider { RateSlider }
 import ./views/verdict { Verdict }
+
+// Only a rate's own slider sets it, and only "Start over" resets them all. So no control that's
+// about one dog can change her usual figures.
+claim never uses Rates.set except [RateSlider]
+claim never uses Day.load_sample_rates except [Toolbar]
 
 type Shortcut = undo | redo
 

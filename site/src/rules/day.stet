@@ -127,9 +127,17 @@ pub fn Day.reorder(edit self, move: Move<Int>) {
   move.apply(edit @stops, stop => stop.id)
 }
 
-pub fn Day.clear_round(edit self) { @stops.clear() }
+pub fn Day.clear_round(edit self) {
+  claim identical(@rates, old @rates) and @stops.is_empty()
 
-pub fn Day.load_sample_round(edit self) { @stops = sample_day().stops }
+  @stops.clear()
+}
+
+pub fn Day.load_sample_round(edit self) {
+  claim identical(@rates, old @rates)
+
+  @stops = sample_day().stops
+}
 
 pub fn Day.set_rate(edit self, rate: Rate, amount: Amount) {
   require rate.allows(amount)
@@ -140,7 +148,11 @@ pub fn Day.set_rate(edit self, rate: Rate, amount: Amount) {
   @rates.set(rate, amount)
 }
 
-pub fn Day.load_sample_rates(edit self) { @rates = Rates() }
+pub fn Day.load_sample_rates(edit self) {
+  claim @stops == old @stops
+
+  @rates = Rates()
+}
 
 // The round on a first visit. The water runs out on its fourth dog, so there's something to solve.
 pub fn sample_day() -> Day {
