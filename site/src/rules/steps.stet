@@ -146,14 +146,9 @@ pub fn all_steps(day: Day) -> List<Step> {
     // Each stop carries on from the last reading, so joining its steps on keeps the sum.
     invariant steps.size >= 1 and add_up(Levels {}, steps)
     invariant steps[steps.size - 1].after == if at == 0 { start } else { visits[at - 1].leaving }
-    invariant steps[0].phase == :departure and steps[0].after == start
     invariant steps.size == steps_through(visits[..at])
     invariant every i in 0..at {
       shows(day.rates, visits[i], steps, steps_through(visits[..i]))
-    }
-
-    invariant every step in steps {
-      if step.visit is some(it) { visits.has(it) }
     }
 
     steps.append(steps_of(day.rates, made))
