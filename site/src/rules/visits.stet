@@ -40,6 +40,16 @@ pub spec fn keeps_reserve(rates: Rates, levels: Levels) -> Bool {
     and levels.battery >= rates.get(:battery_reserve)
 }
 
+// A gauge's warning goes by the same line as a dog's verdict.
+pub proof fn warnings_agree_with_verdicts(rates: Rates, levels: Levels) {
+  claim if levels.is_in_reserve(rates, :waste) returns is_waste_high {
+    keeps_reserve(rates, levels)
+      != (levels.is_in_reserve(rates, :fresh)
+        or is_waste_high
+        or levels.is_in_reserve(rates, :battery))
+  }
+}
+
 pub spec fn fits_the_van(rates: Rates, levels: Levels) -> Bool {
   0 <= levels.fresh <= rates.get(:fresh_tank)
     and 0 <= levels.waste <= rates.get(:waste_tank)

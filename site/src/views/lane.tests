@@ -1,5 +1,5 @@
 import test_tabs { css, open_tab }
-import ../helpers { gauges, names }
+import ../helpers { gauges, names, open_sample_with }
 
 with test_tabs
 
@@ -18,6 +18,24 @@ test "a gauge says when its reading is only what would happen" {
   tab.click("Fresh water at Moose · Rinse")
   expect gauges(tab) == ["−30.6 L", "154.1 L", "2603 Wh"]
   expect tab.texts(css(".caution")) == ["would run out", "into the reserve", "if you started"]
+}
+
+test "a tank that's just emptied or just filled hasn't run out or overflowed" {
+  (fresh_tank, waste_tank, readings, cautions) = each(
+    (1706, 1541, "0.0 L, 154.1 L", "into the reserve, into the reserve"),
+    (1705, 1540, "−0.1 L, 154.1 L", "would run out, would overflow"),
+  )
+  tab = open_sample_with([(:fresh_tank, fresh_tank), (:waste_tank, waste_tank)])
+  tab.click("Fresh water at Moose · Rinse")
+  expect gauges(tab)[..2].join(", ") == readings
+  expect tab.texts(css(".caution"))[..2].join(", ") == cautions
+}
+
+test "a gauge that's exactly at its reserve gives no warning, and with a hair less it does" {
+  (fresh_tank, reading, warnings) = each((1051, "15.0 L", 0), (1050, "14.9 L", 1))
+  tab = open_sample_with([(:fresh_tank, fresh_tank)])
+  tab.click("Fresh water at Pickle · Rinse")
+  expect gauges(tab)[0] == reading and tab.count(css(".gauge.alarm")) == warnings
 }
 
 test "each trace is drawn from its own levels, and runs flat past a skipped dog" {

@@ -35,3 +35,12 @@ test "a skipped dog's rows are marked, and any figure opens its arithmetic" {
   tab.click(css(".change", text: "−770 Wh"))
   expect tab.texts(css(".sum strong")) == ["3238 Wh", "770 Wh", "30.8 min"]
 }
+
+test "a reading is marked just where it's inside a reserve" {
+  tab = open_tab("/")
+  tab.resize(1440, 3000)
+
+  // These are the rinse and the blow-dry, for Moose and then for Willow.
+  expect tab.texts(css(".reading.alarm .level"))
+    == ["−30.6 L", "154.1 L", "−30.6 L", "154.1 L", "6.8 L", "6.8 L"]
+}

@@ -63,3 +63,8 @@ test "one watt-hour at the day's last step decides whether every dog is safe" {
   tab.press("enter")
   expect headline(tab) == "You can finish every dog and keep your reserve"
 }
+
+test "the banner's color tells running out from using the reserve, and both from a safe round" {
+  (flow, tone) = each((35, "short"), (60, "tight"), (20, "safe"))
+  expect open_sample_with([(:flow, flow)]).attribute(css(".verdict"), "data-tone") == tone
+}
