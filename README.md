@@ -20,6 +20,7 @@ The sample round and its rates are made up. Put in your own figures before you r
 ## Where the brief was silent
 
 - **A dog that isn't safe is skipped,** so a smaller dog after it can still be safe, and its card then says "if you skip Moose". A dashed line shows what starting it would do. The ledger lists those steps, and one more that gives them back.
+- A refill can cost a later dog its turn, since the dog that it rescues then uses charge. So the count under a gap can be lower than today's.
 - A dog that leaves exactly the reserve is safe. Each of the three resources has its own reserve.
 - Amounts are in tenths of a litre, tenths of a minute and whole watt-hours. Use is rounded up and gain is rounded down, and the arithmetic says where. Nothing is rounded again for display.
 - A dog's own rinse time replaces the whole of coat × size × dirt, and stays until she puts it back.
@@ -27,16 +28,25 @@ The sample round and its rates are made up. Put in your own figures before you r
 
 ## Its rules, and how they're checked
 
-The rules are in site/src/rules, which has no vars or views. The proofs cover calls that return. They don't rule out a panic.
+The rules are in site/src/rules, which has no vars or views. The forecast is proved never to panic. The other proofs cover calls that return, and don't rule out a panic.
 
 | Rule | Proved | Only tested |
 |-|-|-|
-| A dog is safe exactly when she can finish it and keep her reserve | A dog is skipped exactly when its wash, rinse and blow-dry would leave too little water, waste room or charge. A safe dog keeps the reserve after each of those steps. If she skips the others, she never reaches or leaves a stop below empty or over full. (visits.stet, forecast.stet) | How much each step uses, and which mishap the page names |
-| The steps add up to the gauges | Each step's reading is the one before it plus its change. A stop's steps reach the same levels as its visit does from the same start. (steps.stet) | That the whole day's steps match the forecast. The equations that explain a step are also checked each time they're drawn |
-| A refill never rescues an earlier dog | Two rounds with the same rates and the same first stops have the same levels and verdicts at those stops, whatever comes later. (forecast.stet) | Which refill is suggested |
-| One dog's rinse time leaves the usual figure alone | Setting it changes that dog's rinse time, and no rate or other stop. (day.stet) | That the slider makes that change and no other |
+| A dog is safe exactly when she can finish it and keep her reserve | A dog is skipped exactly when its wash, rinse and blow-dry would leave too little water, waste room or charge. A safe dog keeps the reserve after each of those steps. If she skips the others, she never reaches or leaves a stop below empty or over full. (visits.stet, forecast.stet) | The three sums that explain a verdict, and how much more she's told that she needs |
+| Rounding never makes a dog look safe | Each time, volume and energy that a dog uses is rounded up to its last digit, and the charge on offer is rounded down. She starts with water and charge rounded down, and waste rounded up. No wash, rinse or blow-dry takes less than it would unrounded, and no charger gives more. (usage.stet, levels.stet) | That a step takes no more than those figures add up to, and that a battery with room gains all that's on offer. Which rate goes with each coat, size, dirtiness and resource |
+| The steps add up to the gauges | Each step's reading is the one before it plus its change. The day's steps are the departure and then every stop's steps, in order, with none missing or extra. Each stop's steps arrive and leave at the levels that its verdict goes by. A trace has one segment for each step. (steps.stet, plot.stet) | Where a trace's points go, and the equations that explain a step |
+| She's told of trouble exactly when a dog is skipped | Trouble is found for each skipped dog, and for no other stop. The banner's trouble is the first skipped dog's, and there's none only if no dog is skipped. The resource that's named really is short at that step, and it's never called just low if anything would run out. (trouble.stet) | That the earliest such step is the one that's named |
+| A refill never rescues an earlier dog | Two rounds with the same rates and the same first stops have the same levels and verdicts at those stops, whatever comes later. (forecast.stet) | |
+| The count under a gap comes true | Each gap between two dogs has a count, which is how many dogs are safe once she adds that refill. Given those counts and today's, one is suggested exactly when some count is higher, and no other beats it. (refills.stet) | That the page passes in today's count, and that a button adds the refill in its own gap |
+| One dog's rinse time leaves the usual figure alone | Setting it changes that dog's rinse time, and no rate or other stop. (day.stet) The compiler checks that only a rate's slider sets a rate, and only the toolbar resets them. (app.stet) A usual rinse, scaled for size and dirt, is always within the range of the dog's slider. (usage.stet) | That the slider passes on the right dog and time |
+| A change to one stop leaves the others alone | The ids in a day all differ, after any change. Setting a stop's drive, details or plug-in time changes no other stop and no rate. Removing a stop keeps the rest, and reordering loses none. (day.stet) | That each control passes the right id, and where a dragged card lands |
 
-All that the page draws is only tested, as are saving and undo. The page tests read back the gauges, traces, cards, arithmetic and ledger, and compare them with figures that were worked out separately.
+Two things are checked at run time:
+
+- **An equation is checked each time that it's drawn.** If its answer is off by more than rounding, or is rounded the wrong way, it panics and isn't shown.
+- **A saved day is checked as it's read.** If a figure is out of range, or two stops share an id, the page shows the sample day in its place.
+
+All that the page draws is only tested, as are saving and undo. The page tests read back the gauges, traces, cards, arithmetic and ledger, and compare them with figures that were worked out separately. model.tests compares every reading and verdict of generated days with a plain model, which uses none of the rules' arithmetic.
 
 ## Stet's parts
 
