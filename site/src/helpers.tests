@@ -18,6 +18,16 @@ pub fn open_sample_with(rates: [(Rate, Amount)]) -> BrowserTab {
   open_day(day)
 }
 
+// Opens the sample day on a touch screen, with the inspector's drawer up.
+pub fn open_phone() -> BrowserTab {
+  tab = open_blank_tab()
+  tab.add_touch_screen()
+  tab.resize(390, 800)
+  tab.visit("/")
+  tab.tap(css("aside .handle"))
+  tab
+}
+
 pub fn gauges(tab: BrowserTab) -> List<Text> { tab.texts(css(".gauge strong")) }
 
 pub fn headline(tab: BrowserTab) -> Text { tab.texts(css(".verdict h2")).join("") }
