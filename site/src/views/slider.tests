@@ -1,7 +1,22 @@
-import test_tabs
+import test_tabs { BrowserTab, css }
 import ../helpers { headline, open_phone }
 
 with test_tabs
+
+// One slider of each kind, and the taps that lead to it.
+const sliders: List<(Text, List<Text>)> = [
+  ("Double coat rinse", []),
+  ("Moose's rinse time", []),
+  ("Drive here", ["This stop"]),
+  ("Plugged in", ["Try a refill before Juno"]),
+  ("Drive from the last stop", ["Add a dog"]),
+]
+
+fn open_phone_at(taps: [Text]) -> BrowserTab {
+  tab = open_phone()
+  for target in taps { tab.tap(target) }
+  tab
+}
 
 test "scrolling the assumptions with a finger that lands on the sprayer's flow leaves it alone" {
   tab = open_phone()
@@ -11,4 +26,35 @@ test "scrolling the assumptions with a finger that lands on the sprayer's flow l
   tab.finger_up()
   expect headline(tab) == "Moose is the first dog you couldn't finish"
   expect tab.value("Sprayer flow") == "35"
+}
+
+test "a swipe up or down changes nothing, on any kind of slider and wherever it lands" {
+  set_time_limit(120s)
+  (slider, taps) = sliders[each(0..sliders.size)]
+  tab = open_phone_at(taps)
+  before = (tab.value(slider), tab.value("{slider}, typed"), tab.is_disabled("Undo"))
+  saved = tab.stored(:local, "day")
+  for (x, across, down) in [(4.0, 0.0, -90.0), (90.0, 50.0, -70.0), (220.0, -30.0, 60.0)] {
+    tab.finger_down(slider, x, 12.0)
+    tab.finger_move(slider, x + across, 12.0 + down)
+    tab.finger_up()
+    expect (tab.value(slider), tab.value("{slider}, typed"), tab.is_disabled("Undo")) == before
+    expect tab.stored(:local, "day") == saved
+  }
+}
+
+test "any kind of slider follows a finger that moves along it, and goes to one that taps it" {
+  set_time_limit(120s)
+  (slider, taps) = sliders[each(0..sliders.size)]
+  tab = open_phone_at(taps)
+  tab.finger_down(slider, 100.0, 12.0)
+  tab.finger_move(slider, tab.bounding_box(slider).width, 20.0)
+  expect tab.value(slider) == tab.attribute(slider, "max")
+  expect tab.value("{slider}, typed").replace(".", "") == tab.value(slider)
+  tab.finger_up()
+
+  tab.finger_down(slider, 1.0, 12.0)
+  tab.finger_up()
+  expect tab.value(slider) == tab.attribute(slider, "min")
+  expect tab.value("{slider}, typed") == "0.{tab.value(slider)}"
 }
