@@ -4,7 +4,32 @@ import ../plan
 import ../rules/rates { Rate }
 import ../rules/units { Unit }
 
+// The browser moves a slider to a finger as soon as it lands, though she may only be scrolling. So
+// that first amount is held until the finger slides along or lifts, and a scroll drops it.
+type Landing = nothing_held | expected | held(Int)
+
 pub view Slider(label: Str, unit: Unit, amount: Int, low: Int, high: Int, step: Int, on.set: Int) {
+  var landing = Landing.nothing_held
+
+  fn slide_to(number: Int) {
+    if @landing == :expected {
+      @landing = :held(number)
+    } else {
+      @landing = :nothing_held
+      on.set(number)
+    }
+  }
+
+  fn let_go() {
+    if @landing is :held(number) { on.set(number) }
+    end_gesture()
+  }
+
+  fn end_gesture() {
+    @landing = :nothing_held
+    plan.end_gesture()
+  }
+
   fn accept(typed: Str) {
     if unit.parse(typed) is some(number) and low <= number <= high {
       on.set(number)
@@ -39,8 +64,10 @@ pub view Slider(label: Str, unit: Unit, amount: Int, low: Int, high: Int, step: 
       max={high}
       step={step}
       value={amount}
-      on.input={on.set(value)}
-      on.pointerup={plan.end_gesture()}
+      on.pointerdown={if event.touch or event.pen { @landing = :expected }}
+      on.input={slide_to(value)}
+      on.pointerup={let_go()}
+      on.pointercancel={end_gesture()}
       on.blur={plan.end_gesture()}
     />
   </div>
