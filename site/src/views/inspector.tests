@@ -1,5 +1,5 @@
 import test_tabs { css, open_tab }
-import ../helpers { open_phone }
+import ../helpers { card, open_phone }
 
 with test_tabs
 
@@ -20,4 +20,44 @@ test "a flow that's typed outlasts a reload, though she never pressed Enter" {
   tab.reload()
   tab.click("Assumptions")
   expect tab.value("Sprayer flow, typed") == "6.0"
+}
+
+type Leaving = by_enter | by_tab | by_a_card | by_a_swipe | by_hiding | by_reloading
+
+// What's saved after she types 7 in one of Moose's fields, and leaves it.
+fn saved_after(field: Str, leaving: Leaving) -> Text? {
+  tab = open_tab("/", browser: leaving.name)
+  tab.click("This stop")
+  tab.type(field, "7")
+  match leaving {
+    :by_enter => tab.press("enter")
+    :by_tab => tab.press("tab")
+    :by_a_card => tab.click(card("Juno"))
+    :by_a_swipe => {
+      tab.finger_down(css(".verdict h2"), 10.0, 10.0)
+      tab.finger_move(css(".verdict h2"), 10.0, 90.0)
+      tab.finger_up()
+    }
+    :by_hiding => tab.hide()
+    :by_reloading => tab.reload()
+  }
+
+  tab.stored(:local, "day")
+}
+
+test "however she leaves any kind of field, it's as if she had pressed Enter" {
+  set_time_limit(120s)
+  field = each("Dog's name", "Moose's rinse time, typed", "Fresh water reserve, typed")
+  entered = saved_after(field, :by_enter)
+  expect entered is not none
+  expect Leaving.all[1..].filter(leaving => saved_after(field, leaving) != entered) == []
+}
+
+test "a field that she leaves as she found it changes nothing" {
+  tab = open_tab("/")
+  tab.type("Moose's rinse time, typed", "16.2")
+  tab.press("tab")
+  expect tab.is_disabled("Undo")
+  tab.type("Double coat rinse", "50")
+  expect tab.value("Moose's rinse time, typed") == "13.5"
 }
