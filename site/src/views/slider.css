@@ -3,7 +3,7 @@
 
 .entry { display: flex; align-items: center; gap: 5px }
 .entry small { width: 34px; color: var(--quiet); font-size: 12px }
-.entry input {
+.entry :global(input) {
   width: 62px;
   height: 26px;
   min-height: 0;

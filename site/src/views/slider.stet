@@ -3,6 +3,7 @@ import widgets/toasts
 import ../plan
 import ../rules/rates { Rate }
 import ../rules/units { Unit }
+import ./typed_field { TypedField }
 
 // The browser moves a slider to a finger as soon as it lands, though she may only be scrolling. So
 // that first amount is held until the finger slides along or lifts, and a scroll drops it.
@@ -46,13 +47,12 @@ pub view Slider(label: Str, unit: Unit, amount: Int, low: Int, high: Int, step: 
   <div class="slider">
     <span class="name">{label}</span>
     <span class="entry">
-      <input
+      <TypedField
         class="figure"
         inputmode="decimal"
-        autocomplete="off"
         aria-label="{label}, typed"
-        value={unit.digits(amount)}
-        on.change={accept(value)}
+        text={unit.digits(amount)}
+        on.finish={accept(value)}
       />
       <small>{unit.symbol.trim()}</small>
     </span>

@@ -10,6 +10,7 @@ import ./dog_fields { Traits }
 import ./portrait { Portrait }
 import ./stop_sliders { DriveSlider, PlugSlider, RinseSlider }
 import ./sum { Sum }
+import ./typed_field { TypedField }
 
 pub view StopDetails() {
   if selection.step.visit is some(visit) {
@@ -35,7 +36,7 @@ view DogDetails(visit: Visit, dog: Dog) {
 
   <header>
     <Portrait dog={dog}/>
-    <input aria-label="Dog's name" autocomplete="off" value={dog.name} on.change={rename(value)}/>
+    <TypedField aria-label="Dog's name" text={dog.name} on.finish={rename(value)}/>
     <Remove visit={visit}/>
   </header>
   <Traits dog={dog} on.choose={plan.set_purpose(@stop.id, :dog(value))}/>
