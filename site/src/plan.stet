@@ -1,7 +1,9 @@
 // The day that's being planned, and all that follows from it.
 import storage
+import tab
 import extra/sortable { Move }
 import extra/undo { History }
+import widgets/toasts
 import ./rules/day { Day, sample_day }
 import ./rules/forecast { count_safe, forecast }
 import ./rules/rates { Amount, Rate }
@@ -43,15 +45,15 @@ pub fn set_plugged_in(id: Int, time: Wait) { adjust(it => it.set_plugged_in(id, 
 
 pub fn set_purpose(id: Int, purpose: Purpose) { change(it => it.set_purpose(id, purpose)) }
 
-// Returns the new stop's id.
-pub fn add_dog(dog: Dog, drive: Wait) -> Int {
-  change(it => { _ = it.add(it.stops.size, drive, :dog(dog)) })
+// Returns the new stop's id, or none if this tab was behind.
+pub fn add_dog(dog: Dog, drive: Wait) -> Int? {
+  if not change(it => { _ = it.add(it.stops.size, drive, :dog(dog)) }) { return none }
   @today.stops[@today.stops.size - 1].id
 }
 
-// Returns the new stop's id.
-pub fn add_refill(position: Size) -> Int {
-  change(it => { _ = it.add_refill(position) })
+// Returns the new stop's id, or none if this tab was behind.
+pub fn add_refill(position: Size) -> Int? {
+  if not change(it => { _ = it.add_refill(position) }) { return none }
   @today.stops[position].id
 }
 
@@ -66,33 +68,60 @@ pub fn remove_stop(id: Int) { change(it => it.remove(id)) }
 pub fn move_stop(move: Move<Int>) { change(it => it.reorder(move)) }
 
 // Makes a change that's undone by itself.
-fn change(make_change: pure fn(edit Day)) {
+fn change(make_change: pure fn(edit Day)) -> ignorable Bool {
   end_gesture()
-  adjust(make_change)
+  is_made = adjust(make_change)
   end_gesture()
+  is_made
 }
 
-// All the adjustments up to the next `end_gesture` are undone together.
-fn adjust(make_change: pure fn(edit Day)) {
+// All the adjustments up to the next `end_gesture` are undone together. This returns false, and
+// changes nothing, if this tab was behind.
+fn adjust(make_change: pure fn(edit Day)) -> ignorable Bool {
+  if catch_up() { return false }
+
   before = copy @today
   @store.change(make_change)
-  if @today == before or @is_mid_gesture { return }
-  @history.record(before)
-  @is_mid_gesture = true
+  if @today != before and not @is_mid_gesture {
+    @history.record(before)
+    @is_mid_gesture = true
+  }
+
+  true
 }
 
 pub fn end_gesture() { @is_mid_gesture = false }
 
 pub fn go_back() {
+  if catch_up() { return }
   var restored = copy @today
   if @history.undo(edit restored) { @store.set(restored) }
   end_gesture()
 }
 
 pub fn go_forward() {
+  if catch_up() { return }
   var restored = copy @today
   if @history.redo(edit restored) { @store.set(restored) }
   end_gesture()
+}
+
+task catch_up_when_shown {
+  run while tab.visible
+
+  _ = catch_up()
+}
+
+// A tab that's asleep misses other tabs' saves. This shows the saved day, and returns whether the
+// tab was behind. If it was, the control that she has just used was about some other day.
+fn catch_up() -> Bool {
+  shown = copy @today
+  @store.read_again()
+  if @today == shown { return false }
+
+  forget_history()
+  toasts.show("The day was changed in another tab. Look it over before you change it here.")
+  true
 }
 
 // Once another tab has changed the day, an undo here would erase that tab's work.

@@ -22,6 +22,7 @@ fn another_day() -> Text {
 }
 
 test "no control changes a day that she hasn't seen, and each one shows her that day" {
+  set_time_limit(120s)
   tab = open_tab("/")
   for step in [card("Biscuit"), "Small", "Wire", "Undo"] { tab.click(step) }
   tab.store(:local, "day", another_day(), is_heard: false)

@@ -23,7 +23,8 @@ view NewDog(on.close) {
 
   fn add() {
     name = if @dog.name.is_blank() { @stand_in } else { @dog.name.trim() }
-    selection.select_stop(plan.add_dog(Dog { ..@dog, name }, @drive))
+    id = plan.add_dog(Dog { ..@dog, name }, @drive) else return
+    selection.select_stop(id)
     on.close()
   }
 

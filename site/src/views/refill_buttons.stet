@@ -44,5 +44,5 @@ fn outcome(trial: Trial) -> Text { "{trial.safe_dogs} of {plan.dog_count} dogs s
 fn try_refill(trial: Trial, click: PointerEvent) {
   // The buttons shift once a stop is added, so a double click would add a second one elsewhere.
   if click.click_count > 1 { return }
-  selection.select_stop(plan.add_refill(trial.position))
+  if plan.add_refill(trial.position) is some(id) { selection.select_stop(id) }
 }
