@@ -38,8 +38,10 @@ test "a round that's wider than the screen scrolls to a new dog" {
   expect tab.bounding_box("Fresh water at Dog 7 · Blow-dry").x < 390.0
 }
 
-test "a saved day that can't be read gives way to the sample" {
-  expect names(open_saved("not a day")).size == 6
+test "a saved day that can't be read gives way to the sample, and she's told" {
+  tab = open_saved("not a day")
+  expect names(tab).size == 6
+  expect tab.has_text(css("main"), "Your saved day couldn't be read")
 }
 
 test "a saved day in which Biscuit has Moose's id doesn't give Biscuit his trouble" {
