@@ -44,6 +44,26 @@ test "a saved day that can't be read gives way to the sample, and she's told" {
   expect tab.has_text(css("main"), "Your saved day couldn't be read")
 }
 
+test "however a saved day is damaged, she either has her own tank or is told that she hasn't" (
+  place: u16,
+  length: u8,
+  is_already_open: Bool,
+) {
+  set_time_limit(120s)
+  var day = sample_day()
+  day.set_rate(:fresh_tank, 900)
+  for id in 2..=6 { day.remove(id) }
+  saved = json.encode(day)
+  start = place % saved.size
+  damaged = "{saved[..start]}{saved[min(start + length % 8, saved.size)..]}"
+
+  tab = open_saved(if is_already_open { saved } else { damaged })
+  if is_already_open { tab.store(:local, "day", damaged) }
+  is_told = tab.has_text(css("main"), "Your saved day couldn't be read")
+  expect is_told == (json.try_decode<Day>(damaged) is none)
+  expect is_told == (tab.texts(css(".capacity"))[0] == "of 140.0 L")
+}
+
 test "a saved day in which Biscuit has Moose's id doesn't give Biscuit his trouble" {
   tab = open_saved(json.encode(sample_day()).replace(`"id":1`, `"id":4`))
   expect tab.texts(css(".stop"))[0] == "Biscuit Medium, tidy curly coat Safe to start"
