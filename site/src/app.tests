@@ -44,6 +44,18 @@ test "a saved day that can't be read gives way to the sample, and she's told" {
   expect tab.has_text(css("main"), "Your saved day couldn't be read")
 }
 
+test "a tab that's open when the saved day is damaged keeps its own, and a change saves that" {
+  saved = json.encode(sample_day()).replace("Biscuit", "Fern")
+  tab = open_saved(saved)
+  tab.store(:local, "day", saved[1..])
+  expect tab.texts(css(".verdict .alert"))
+    == ["Your saved day couldn't be read, so this is the last one that this tab saw."]
+  tab.type("Sprayer flow", "20")
+  expect tab.count(css(".verdict .alert")) == 0
+  tab.reload()
+  expect names(tab)[0] == "Fern"
+}
+
 test "however a saved day is damaged, she either has her own tank or is told that she hasn't" (
   place: u16,
   length: u8,
@@ -61,7 +73,11 @@ test "however a saved day is damaged, she either has her own tank or is told tha
   if is_already_open { tab.store(:local, "day", damaged) }
   is_told = tab.has_text(css("main"), "Your saved day couldn't be read")
   expect is_told == (json.try_decode<Day>(damaged) is none)
-  expect is_told == (tab.texts(css(".capacity"))[0] == "of 140.0 L")
+
+  // A tab that's already open keeps the last day that it could read.
+  is_sample = is_told and not is_already_open
+  expect is_sample == (tab.texts(css(".capacity"))[0] == "of 140.0 L")
+  expect is_sample == tab.has_text(css("main"), "this is the sample")
 }
 
 test "a saved day in which Biscuit has Moose's id doesn't give Biscuit his trouble" {

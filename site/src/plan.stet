@@ -30,6 +30,9 @@ pub live first_skipped = @first_trouble?.step.visit
 pub live refill_trials = refills.trials(@today)
 pub live best_refill = refills.best(@refill_trials, @safe_count)
 
+pub live is_unreadable = @store.is_unreadable
+pub live is_on_sample = @store.found is none
+
 pub live can_undo = @history.can_undo()
 pub live can_redo = @history.can_redo()
 

@@ -15,6 +15,7 @@ p, h2 { margin: 0 }
 
 .words { flex: 1; min-width: 0 }
 .words p { margin-top: 3px; color: #bccadb; line-height: 1.4 }
+.alert { margin-bottom: 8px }
 h2 { font-size: 22px; line-height: 1.25; overflow-wrap: anywhere }
 em { color: var(--tone); font-style: normal }
 

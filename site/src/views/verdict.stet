@@ -14,6 +14,7 @@ pub view Verdict() {
       <span class="eyebrow">"dogs safe"</span>
     </p>
     <div class="words" role="status">
+      if plan.is_unreadable { <Unreadable/> }
       if plan.first_skipped is some(visit) and plan.first_trouble is some(trouble) {
         finish = if trouble.runs_out { "finish" } else { "safely finish" }
         <h2><em>{visit.stop.name()}</em>" is the first dog you couldn't {finish}"</h2>
@@ -40,4 +41,15 @@ view AllSafe() {
     "{Unit.litres.show(end.waste)} in the waste tank "
     "and {Unit.watt_hours.show(end.battery)} in the battery."
   </p>
+}
+
+view Unreadable() {
+  <div class="alert warning">
+    "Your saved day couldn't be read, so this is "
+    if plan.is_on_sample {
+      "the sample, with made-up tanks and rates. Put in your own again under Assumptions."
+    } else {
+      "the last one that this tab saw."
+    }
+  </div>
 }
