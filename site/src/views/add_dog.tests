@@ -31,3 +31,15 @@ test "a form that's left half filled adds nothing, and starts afresh" {
   tab.click("Add a dog")
   expect tab.value("Name") == ""
 }
+
+test "a stray click beside the form doesn't throw away the dog in it" {
+  tab = open_tab("/")
+  tab.click("Add a dog")
+  tab.type("Name", "Fern")
+  tab.click("Giant")
+  tab.point_at(css("dialog"), -30.0, 20.0)
+  tab.pointer_down()
+  tab.pointer_up()
+  tab.click("Add to the round")
+  expect tab.texts(css(".stop"))[6].starts_with("Fern Giant")
+}
