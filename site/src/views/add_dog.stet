@@ -28,7 +28,8 @@ view NewDog(on.close) {
     on.close()
   }
 
-  <dialog.Dialog aria-label="New dog" on.close={on.close()}>
+  // Unlike a plain Dialog, this stays open after a click outside it.
+  <dialog.AlertDialog aria-label="New dog" on.close={on.close()}>
     <form on.submit={add()}>
       <header><Portrait dog={@dog}/><h2>"Who's next?"</h2></header>
       <label>
@@ -41,5 +42,5 @@ view NewDog(on.close) {
         <button class="primary">"Add to the round"</button>
       </footer>
     </form>
-  </dialog.Dialog>
+  </dialog.AlertDialog>
 }
