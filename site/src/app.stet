@@ -16,7 +16,8 @@ import ./views/verdict { Verdict }
 // Only a rate's own slider sets it, and only "Start over" resets them all. So no control that's
 // about one dog can change her usual figures.
 claim never uses Rates.set except [RateSlider]
-claim never uses Day.load_sample_rates except [Toolbar]
+claim never uses Day.load_sample_rates except [StartOver]
+claim never uses Rates.new except [StartOver, plan.store]
 
 type Shortcut = undo | redo
 
@@ -69,16 +70,20 @@ view Toolbar() {
     >
       <Icon name={icons.redo_2}/>
     </button>
-    <menus.Menu class="ghost">
-      view label() { "Start over" }
-      <menus.MenuItem on.click={plan.clear_round()}>"Clear the round for a new day"</menus.MenuItem>
-      <menus.MenuItem on.click={plan.load_sample_round()}>
-        "Go back to the sample round"
-      </menus.MenuItem>
-      <menus.MenuItem on.click={plan.load_sample_rates()}>
-        "Go back to the sample assumptions"
-      </menus.MenuItem>
-    </menus.Menu>
+    <StartOver/>
     <AddDog/>
   </header>
+}
+
+view StartOver() {
+  <menus.Menu class="ghost">
+    view label() { "Start over" }
+    <menus.MenuItem on.click={plan.clear_round()}>"Clear the round for a new day"</menus.MenuItem>
+    <menus.MenuItem on.click={plan.load_sample_round()}>
+      "Go back to the sample round"
+    </menus.MenuItem>
+    <menus.MenuItem on.click={plan.load_sample_rates()}>
+      "Go back to the sample assumptions"
+    </menus.MenuItem>
+  </menus.Menu>
 }
