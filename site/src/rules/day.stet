@@ -51,6 +51,11 @@ pub fn Day.add_refill(edit self, position: Size) -> Int {
   require position <= @stops.size
   claim @stops[position] == Stop { id: result, drive: 0, purpose: :refill(Refill {}) }
 
+  // Trying one changes nothing else about the day.
+  claim identical(@rates, old @rates)
+  claim @stops[..position] == (old @stops)[..position]
+  claim @stops[position + 1..] == (old @stops)[position..]
+
   @add(position, 0, :refill(Refill {}))
 }
 
@@ -141,6 +146,9 @@ pub fn Day.load_sample_round(edit self) {
 
 pub fn Day.set_rate(edit self, rate: Rate, amount: Amount) {
   require rate.allows(amount)
+  claim every other: Rate {
+    @rates.get(other) == if other == rate { amount } else { (old @rates).get(other) }
+  }
 
   // A dog keeps its own rinse time, whatever becomes of the usual one.
   claim @stops == old @stops
@@ -149,6 +157,7 @@ pub fn Day.set_rate(edit self, rate: Rate, amount: Amount) {
 }
 
 pub fn Day.load_sample_rates(edit self) {
+  claim every rate: Rate { @rates.get(rate) == rate.sample }
   claim @stops == old @stops
 
   @rates = Rates()
