@@ -96,8 +96,18 @@ spec fn covers_spraying(rates: Rates, change: Levels, time: Int) -> Bool {
     and -change.battery * 6_000_000 >= time * rates.get(:pump) + 6 * water * rates.get(:heater)
 }
 
+// Whether `change` takes no more than rounding explains, so that no safe dog is turned away. That's
+// under 0.1 L for each tank, and under 2 Wh, since the pump and the heater are each rounded.
+spec fn is_near_spraying(rates: Rates, change: Levels, time: Int) -> Bool {
+  water = -change.fresh
+  (water - 1) * 10 < time * rates.get(:flow)
+    and (change.waste - 1) * 100 < water * rates.get(:drained)
+    and (-change.battery - 2) * 600 < time * rates.get(:pump) + 60 * water * rates.get(:heater)
+}
+
 pub fn wash(rates: Rates, dog: Dog) -> Levels {
   claim never panics
+  claim is_near_spraying(rates, result, wash_time(rates, dog))
   claim covers_spraying(rates, result, rates.get(dog.coat.wash) * size_and_dirt(rates, dog))
 
   spraying(rates, wash_time(rates, dog))
@@ -105,6 +115,7 @@ pub fn wash(rates: Rates, dog: Dog) -> Levels {
 
 pub fn rinse(rates: Rates, dog: Dog) -> Levels {
   claim never panics
+  claim is_near_spraying(rates, result, rinse_time(rates, dog))
   claim if dog.own_rinse is some(own) {
     covers_spraying(rates, result, own * 10_000)
   } else {
@@ -116,6 +127,7 @@ pub fn rinse(rates: Rates, dog: Dog) -> Levels {
 
 pub fn dry(rates: Rates, dog: Dog) -> Levels {
   claim result.fresh == 0 and result.waste == 0
+  claim is_rounded_up(-result.battery, rates.get(:dryer) * dry_time(rates, dog), 600)
 
   // It takes at least what the dryer would with no rounding anywhere.
   claim -result.battery * 100 * 600
@@ -129,11 +141,19 @@ fn charge_taken(rates: Rates, before: Levels, power: Rate, time: Wait) -> Int {
   min(energy_offered(rates, power, time), rates.get(:battery) - before.battery)
 }
 
+// Whether the battery ends up full, or else gains every whole watt-hour that's on offer. `offered`
+// is in watts × tenths of a minute.
+spec fn wastes_no_charge(rates: Rates, before: Levels, change: Levels, offered: Int) -> Bool {
+  before.battery + change.battery == rates.get(:battery)
+    or is_rounded_down(change.battery, offered, 600)
+}
+
 pub fn drive(rates: Rates, before: Levels, time: Wait) -> Levels {
   claim result.fresh == 0 and result.waste == 0
 
   // She's never promised charge that the drive wouldn't give.
   claim result.battery * 600 <= rates.get(:alternator) * time
+  claim wastes_no_charge(rates, before, result, rates.get(:alternator) * time)
 
   Levels { battery: charge_taken(rates, before, :alternator, time) }
 }
@@ -143,6 +163,7 @@ pub fn refill(rates: Rates, before: Levels, service: Refill) -> Levels {
     == if service.fills_fresh { rates.get(:fresh_tank) } else { before.fresh }
   claim before.waste + result.waste == if service.empties_waste { 0 } else { before.waste }
   claim result.battery * 600 <= rates.get(:mains) * service.plugged_in
+  claim wastes_no_charge(rates, before, result, rates.get(:mains) * service.plugged_in)
 
   Levels {
     fresh: if service.fills_fresh { rates.get(:fresh_tank) - before.fresh } else { 0 },
