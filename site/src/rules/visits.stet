@@ -57,6 +57,8 @@ pub spec fn fits_the_van(rates: Rates, levels: Levels) -> Bool {
 }
 
 pub fn is_safe(rates: Rates, arriving: Levels, dog: Dog) -> Bool {
+  proved require fits_the_van(rates, arriving)
+
   spec washed = arriving.plus(usage.wash(rates, dog))
   spec rinsed = washed.plus(usage.rinse(rates, dog))
   spec dried = rinsed.plus(usage.dry(rates, dog))
@@ -91,13 +93,9 @@ pub spec fn has_true_verdict(rates: Rates, made: Visit) -> Bool {
 }
 
 pub fn visit(rates: Rates, setting_off: Levels, stop: Stop) -> Visit {
-  claim if fits_the_van(rates, setting_off) {
-    is_accounted_for(rates, result) and has_true_verdict(rates, result)
-  }
-
-  claim if fits_the_van(rates, setting_off) {
-    fits_the_van(rates, result.arriving) and fits_the_van(rates, result.leaving)
-  }
+  proved require fits_the_van(rates, setting_off)
+  claim is_accounted_for(rates, result) and has_true_verdict(rates, result)
+  claim fits_the_van(rates, result.arriving) and fits_the_van(rates, result.leaving)
 
   arriving = setting_off.plus(usage.drive(rates, setting_off, stop.drive))
   (change, is_skipped) = match stop.purpose {
