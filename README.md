@@ -7,20 +7,29 @@ A page that tells a mobile groomer whether her fresh water, waste tank and batte
     stet prove
     stet release        # writes the site to site/dist
 
+## Questions for the owner
+
+Please settle the first before a release, since it can make a dog look safe when it isn't.
+
+1. **Does she still drive to a dog that she skips?** The page assumes so, and counts the charge from that drive. With a 2416 Wh battery, Olive is "Safe to start if you skip Moose", but remove Moose and she's "Don't start, low on charge". The alternative is to count no charge for that drive, which would turn away some safe dogs, since the next drive is timed from his door. For now, remove a dog that's canceled, and correct the next drive.
+2. **Should a new dog's drive start at 0?** It starts at 15 minutes, which charges the battery. A drive that's mistyped gets a warning, but the dog is still added with the last good figure. A drive also stays with its card when the round is reordered.
+3. **Should a refill warn that it costs a later dog its turn?** The dog that it rescues then uses charge, so the count under a gap can be lower than today's. The count is true, and that refill is never suggested, but nothing else points it out.
+4. **Should "Start over" ask first?** It can be undone, but only until the page is reloaded, and there's no other copy of her rates.
+
 ## Using it
 
 - **Enter the round** with "Add a dog". Select a card to change it, or to see the three sums behind its verdict. Drag the cards to reorder them.
 - **Select any point** on a trace, or move along with the arrow keys. The gauges read at that point, and its arithmetic opens, down to the coat's rinse minutes and the sprayer's flow.
-- **Drag any assumption,** or type it, and watch the first dog you couldn't finish change.
+- **Drag any assumption,** or type it, and watch the first dog you couldn't finish change. What you type counts once you press Enter, touch something else or leave the page. Scrolling past a slider with a finger leaves it alone.
 - **Try a refill** with the drop between two cards, which says how many dogs would then be safe. A refill stop can fill the water, empty the waste and plug in.
 - Any change can be undone until the page is reloaded, or another tab changes the day.
+- A tab that slept through another tab's changes catches up when it's shown or used, and says so. If it only finds out as you make a change, that change isn't made.
 
 The sample round and its rates are made up. Put in your own figures before you rely on it.
 
 ## Where the brief was silent
 
 - **A dog that isn't safe is skipped,** so a smaller dog after it can still be safe, and its card then says "if you skip Moose". A dashed line shows what starting it would do. The ledger lists those steps, and one more that gives them back.
-- A refill can cost a later dog its turn, since the dog that it rescues then uses charge. So the count under a gap can be lower than today's.
 - A dog that leaves exactly the reserve is safe. Each of the three resources has its own reserve.
 - Amounts are in tenths of a litre, tenths of a minute and whole watt-hours. Use is rounded up and gain is rounded down, and the arithmetic says where. Nothing is rounded again for display.
 - A dog's own rinse time replaces the whole of coat × size × dirt, and stays until she puts it back.
@@ -33,20 +42,20 @@ The rules are in site/src/rules, which has no vars or views. The forecast is pro
 | Rule | Proved | Only tested |
 |-|-|-|
 | A dog is safe exactly when she can finish it and keep her reserve | A dog is skipped exactly when its wash, rinse and blow-dry would leave too little water, waste room or charge. A safe dog keeps the reserve after each of those steps. If she skips the others, she never reaches or leaves a stop below empty or over full. (visits.stet, forecast.stet) | The three sums that explain a verdict, and how much more she's told that she needs |
-| Rounding never makes a dog look safe | Each time, volume and energy that a dog uses is rounded up to its last digit, and the charge on offer is rounded down. She starts with water and charge rounded down, and waste rounded up. No wash, rinse or blow-dry takes less than it would unrounded, and no charger gives more. (usage.stet, levels.stet) | That a step takes no more than those figures add up to, and that a battery with room gains all that's on offer. Which rate goes with each coat, size, dirtiness and resource |
+| Rounding never makes a dog look safe | Each time, volume and energy that a dog uses is rounded up to its last digit, and the charge on offer is rounded down. She starts with water and charge rounded down, and waste rounded up. No wash, rinse or blow-dry takes less than it would unrounded, and no charger gives more. Nor does a step take more than that rounding explains, and a battery gains all that's on offer until it's full. (usage.stet, levels.stet) | Which rate goes with each coat, size, dirtiness and resource |
 | The steps add up to the gauges | Each step's reading is the one before it plus its change. The day's steps are the departure and then every stop's steps, in order, with none missing or extra. Each stop's steps arrive and leave at the levels that its verdict goes by. A trace has one segment for each step. (steps.stet, plot.stet) | Where a trace's points go, and the equations that explain a step |
 | She's told of trouble exactly when a dog is skipped | Trouble is found for each skipped dog, and for no other stop. The banner's trouble is the first skipped dog's, and there's none only if no dog is skipped. The resource that's named really is short at that step, and it's never called just low if anything would run out. (trouble.stet) | That the earliest such step is the one that's named |
 | A refill never rescues an earlier dog | Two rounds with the same rates and the same first stops have the same levels and verdicts at those stops, whatever comes later. (forecast.stet) | |
 | The count under a gap comes true | Each gap between two dogs has a count, which is how many dogs are safe once she adds that refill. Given those counts and today's, one is suggested exactly when some count is higher, and no other beats it. (refills.stet) | That the page passes in today's count, and that a button adds the refill in its own gap |
-| One dog's rinse time leaves the usual figure alone | Setting it changes that dog's rinse time, and no rate or other stop. (day.stet) The compiler checks that only a rate's slider sets a rate, and only the toolbar resets them. (app.stet) A usual rinse, scaled for size and dirt, is always within the range of the dog's slider. (usage.stet) | That the slider passes on the right dog and time |
-| A change to one stop leaves the others alone | The ids in a day all differ, after any change. Setting a stop's drive, details or plug-in time changes no other stop and no rate. Removing a stop keeps the rest, and reordering loses none. (day.stet) | That each control passes the right id, and where a dragged card lands |
+| One dog's rinse time leaves the usual figure alone | Setting it changes that dog's rinse time, and no rate or other stop. (day.stet) The compiler checks that only a rate's slider sets a rate, and only "Start over" puts back the sample ones. (app.stet) A usual rinse, scaled for size and dirt, is always within the range of the dog's slider. (usage.stet) | That the slider passes on the right dog and time, and that a rate's slider moves only when she means it to |
+| A change to one stop leaves the others alone | The ids in a day all differ, after any change. Setting a stop's drive, details or plug-in time changes no other stop and no rate. Setting a rate changes no other rate and no stop. Adding or removing a stop keeps the rest, and reordering loses none. (day.stet) | That each control passes the right id, and where a dragged card lands |
 
 Two things are checked at run time:
 
 - **An equation is checked each time that it's drawn.** If its answer is off by more than rounding, or is rounded the wrong way, it panics and isn't shown.
-- **A saved day is checked as it's read.** If a figure is out of range, or two stops share an id, the page shows the sample day in its place.
+- **A saved day is checked as it's read.** If a figure is out of range, or two stops share an id, the page says so above the verdict, and shows the sample day, or else the last day that the tab could read. The next change saves that, and keeps the unreadable text in the browser's storage as "day.unread".
 
-All that the page draws is only tested, as are saving and undo. The page tests read back the gauges, traces, cards, arithmetic and ledger, and compare them with figures that were worked out separately. model.tests compares every reading and verdict of generated days with a plain model, which uses none of the rules' arithmetic.
+All that the page draws is only tested, as are saving and undo. A browser that's killed can lose its last minute of saves. The page tests read back the gauges, traces, cards, arithmetic and ledger, and compare them with figures that were worked out separately. model.tests compares every reading and verdict of generated days with a plain model, which uses none of the rules' arithmetic.
 
 ## Stet's parts
 

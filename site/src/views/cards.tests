@@ -1,5 +1,5 @@
 import test_tabs { css, open_tab }
-import ../helpers { card, gauges, headline, names }
+import ../helpers { card, gauges, headline, names, open_sample_with }
 
 with test_tabs
 
@@ -13,6 +13,15 @@ test "each card says whether its dog is safe, and on what terms" {
     "Olive Small, tidy smooth coat Safe to start if you skip Moose",
     "Willow Large, grubby long coat Don't start low on water",
   ]
+}
+
+// README.md asks the owner whether it should.
+test "a dog that's safe if she skips Moose counts on the charge from driving to him" {
+  tab = open_sample_with([(:battery, 2416)])
+  expect tab.texts(css(".stop"))[4]
+    == "Olive Small, tidy smooth coat Safe to start if you skip Moose"
+  for step in [card("Moose"), "Remove Moose"] { tab.click(step) }
+  expect tab.texts(css(".stop"))[3] == "Olive Small, tidy smooth coat Don't start low on charge"
 }
 
 test "a card leads to where its dog goes wrong, or else to its end" {
