@@ -44,8 +44,9 @@ pub fn forecast(day: Day) -> List<Visit> {
   }
 
   var made = List<Visit>(), levels = at_departure(day.rates)
-  for stop in day.stops {
+  for at, stop in day.stops {
     invariant fits_the_van(day.rates, levels)
+    invariant levels == if at == 0 { at_departure(day.rates) } else { made[at - 1].leaving }
 
     next = visit(day.rates, levels, stop)
     levels = next.leaving

@@ -94,6 +94,7 @@ pub spec fn has_true_verdict(rates: Rates, made: Visit) -> Bool {
 
 pub fn visit(rates: Rates, setting_off: Levels, stop: Stop) -> Visit {
   proved require fits_the_van(rates, setting_off)
+  claim result.stop == stop and result.setting_off == setting_off
   claim is_accounted_for(rates, result) and has_true_verdict(rates, result)
   claim fits_the_van(rates, result.arriving) and fits_the_van(rates, result.leaving)
 
