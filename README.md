@@ -7,15 +7,6 @@ A page that tells a mobile groomer whether her fresh water, waste tank and batte
     stet prove
     stet release        # writes the site to site/dist
 
-## Questions for the owner
-
-Please settle the first before a release, since it can make a dog look safe when it isn't.
-
-1. **Does she still drive to a dog that she skips?** The page assumes so, and counts the charge from that drive. With a 2416 Wh battery, Olive is "Safe to start if you skip Moose", but remove Moose and she's "Don't start, low on charge". The alternative is to count no charge for that drive, which would turn away some safe dogs, since the next drive is timed from his door. For now, remove a dog that's canceled, and correct the next drive.
-2. **Should a new dog's drive start at 0?** It starts at 15 minutes, which charges the battery. A drive that's mistyped gets a warning, but the dog is still added with the last good figure. A drive also stays with its card when the round is reordered.
-3. **Should a refill warn that it costs a later dog its turn?** The dog that it rescues then uses charge, so the count under a gap can be lower than today's. The count is true, and that refill is never suggested, but nothing else points it out.
-4. **Should "Start over" ask first?** It can be undone, but only until the page is reloaded, and there's no other copy of her rates.
-
 ## Using it
 
 - **Enter the round** with "Add a dog". Select a card to change it, or to see the three sums behind its verdict. Drag the cards to reorder them.
@@ -27,9 +18,19 @@ Please settle the first before a release, since it can make a dog look safe when
 
 The sample round and its rates are made up. Put in your own figures before you rely on it.
 
+## What the owner has settled
+
+- **She doesn't drive to a dog that she skips.** Its own verdict and shortfall count the charge from that drive, but the round goes on from the levels that she had before it. So removing a dog that's marked "Don't start" changes no other dog's verdict, and no reading at any other stop.
+- **The stop after a skipped dog keeps the drive time that she entered.** The page knows no addresses, so it can't tell how long that drive is from the stop before. If it's shorter, she has to correct it, or the page counts charge that she won't get.
+- **A mistyped drive adds no dog.** The form stays open, and says what's wrong beside the drive until she types or drags a good figure. A new dog's drive starts at 15 minutes.
+- **A typed figure may end in a point or in zeros,** as "8." and "8.00" do. One that's finer than its unit is refused, and never rounded.
+- **A refill says whom it costs.** If it would make any dog that's safe now unsafe, its button has a warning mark, whether the count falls, stays or rises. Its tip, its spoken label and the suggestion name exactly those dogs, in round order. That doesn't affect which refill is suggested.
+- **"Go back to the sample assumptions" asks first,** if any of hers differs from the sample. The other two choices under "Start over" don't ask.
+- **On a phone, a point that she selects stays in sight** above the drawer, along with its gauge.
+
 ## Where the brief was silent
 
-- **A dog that isn't safe is skipped,** so a smaller dog after it can still be safe, and its card then says "if you skip Moose". A dashed line shows what starting it would do. The ledger lists those steps, and one more that gives them back.
+- **A dog that isn't safe is skipped,** so a smaller dog after it can still be safe, and its card then says "if you skip Moose". A dashed line shows what driving there and starting it would do. The ledger lists those steps, and one more that takes them all back.
 - A dog that leaves exactly the reserve is safe. Each of the three resources has its own reserve.
 - Amounts are in tenths of a litre, tenths of a minute and whole watt-hours. Use is rounded up and gain is rounded down, and the arithmetic says where. Nothing is rounded again for display.
 - A dog's own rinse time replaces the whole of coat × size × dirt, and stays until she puts it back.
