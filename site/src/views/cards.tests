@@ -15,13 +15,20 @@ test "each card says whether its dog is safe, and on what terms" {
   ]
 }
 
-// README.md asks the owner whether it should.
-test "a dog that's safe if she skips Moose counts on the charge from driving to him" {
-  tab = open_sample_with([(:battery, 2416)])
-  expect tab.texts(css(".stop"))[4]
-    == "Olive Small, tidy smooth coat Safe to start if you skip Moose"
-  for step in [card("Moose"), "Remove Moose"] { tab.click(step) }
-  expect tab.texts(css(".stop"))[3] == "Olive Small, tidy smooth coat Don't start low on charge"
+test "Olive's verdict and readings are the same once Moose, whom she skips, is removed" {
+  (battery, with_moose, without_moose, charge_left) = each(
+    (2416, "Don't start low on charge", "Don't start low on charge", "436 Wh"),
+    (2479, "Don't start low on charge", "Don't start low on charge", "499 Wh"),
+    (2480, "Safe to start if you skip Moose", "Safe to start", "500 Wh"),
+  )
+  tab = open_sample_with([(:battery, battery)])
+  expect tab.texts(css(".stop"))[4] == "Olive Small, tidy smooth coat {with_moose}"
+  tab.click("Battery at Olive · Blow-dry")
+  expect gauges(tab) == ["43.6 L", "87.2 L", charge_left]
+
+  for step in [card("Moose"), "Remove Moose", "Battery at Olive · Blow-dry"] { tab.click(step) }
+  expect tab.texts(css(".stop"))[3] == "Olive Small, tidy smooth coat {without_moose}"
+  expect gauges(tab) == ["43.6 L", "87.2 L", charge_left]
 }
 
 test "a card leads to where its dog goes wrong, or else to its end" {
