@@ -69,6 +69,36 @@ pub proof fn later_stops_change_nothing_earlier(one: Day, other: Day, count: Siz
   if count > 0 { later_stops_change_nothing_earlier(one, other, count - 1) }
 }
 
+// The first `count` visits of a round that leaves out the skipped dog at `position` are the same as
+// those stops' visits in the whole round.
+proof fn a_skipped_dog_leaves_no_mark(whole: Day, rest: Day, position: Size, count: Size) {
+  require identical(whole.rates, rest.rates)
+  require position < whole.stops.size and count <= rest.stops.size
+  require rest.stops.size == whole.stops.size - 1
+  require every i, stop in rest.stops { stop == whole.stops[if i < position { i } else { i + 1 }] }
+  claim if forecast(whole) returns these
+      and forecast(rest) returns those
+      and these[position].is_skipped {
+    every i in 0..count { those[i] == these[if i < position { i } else { i + 1 }] }
+  }
+
+  if count > 0 { a_skipped_dog_leaves_no_mark(whole, rest, position, count - 1) }
+}
+
+// Removing a dog that's skipped changes no other stop's levels or verdict. Nothing calls this. It's
+// a function because a claim can't edit a day, as the page does.
+pub fn forecast_without(day: Day, position: Size) -> List<Visit> {
+  require position < day.stops.size
+  claim if forecast(day) returns visits and visits[position].is_skipped {
+    result == visits[..position] + visits[position + 1..]
+  }
+
+  var rest = copy day
+  rest.remove(day.stops[position].id)
+  proof a_skipped_dog_leaves_no_mark(day, rest, position, rest.stops.size)
+  forecast(rest)
+}
+
 // The forecast if a refill stop were added at `position`.
 pub fn forecast_with_refill(day: Day, position: Size) -> List<Visit> {
   require position <= day.stops.size

@@ -41,3 +41,16 @@ test "the steps pass through the same visits as the forecast" (
   drives = all_steps(day).filter(step => step.phase == :drive)
   expect drives.filter_map(step => step.visit) == forecast(day)
 }
+
+test "removing a skipped dog leaves every other stop's steps as they were" (
+  rates: List<(Rate, u16)>,
+  stops: List<(u8, Wait, Purpose)>,
+) {
+  day = varied_day(rates, stops)
+  steps = all_steps(day)
+  for made in forecast(day).filter(it => it.is_skipped) {
+    var rest = copy day
+    rest.remove(made.stop.id)
+    expect all_steps(rest) == steps.filter(step => step.point().stop_id != made.stop.id)
+  }
+}
