@@ -75,14 +75,21 @@ proof fn a_skipped_dog_leaves_no_mark(whole: Day, rest: Day, position: Size, cou
   require identical(whole.rates, rest.rates)
   require position < whole.stops.size and count <= rest.stops.size
   require rest.stops.size == whole.stops.size - 1
-  require every i, stop in rest.stops { stop == whole.stops[if i < position { i } else { i + 1 }] }
+  require every i, stop in rest.stops {
+    stop == whole.stops[if i < position { i } else { i + 1 }]
+  }
+
   claim if forecast(whole) returns these
       and forecast(rest) returns those
       and these[position].is_skipped {
-    every i in 0..count { those[i] == these[if i < position { i } else { i + 1 }] }
+    every i in 0..count {
+      those[i] == these[if i < position { i } else { i + 1 }]
+    }
   }
 
-  if count > 0 { a_skipped_dog_leaves_no_mark(whole, rest, position, count - 1) }
+  if count > 0 {
+    a_skipped_dog_leaves_no_mark(whole, rest, position, count - 1)
+  }
 }
 
 // Removing a dog that's skipped changes no other stop's levels or verdict. Nothing calls this. It's

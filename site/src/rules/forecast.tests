@@ -10,7 +10,7 @@ test "the sample round, worked out by hand" {
   visits = forecast(sample_day())
   expect skipped(visits) == ["Moose", "Willow"]
   expect visits[3].arriving == Levels { fresh: 499, waste: 815, battery: 3284 }
-  expect visits[5].leaving == Levels { fresh: 436, waste: 872, battery: 3400 }
+  expect visits[5].leaving == Levels { fresh: 436, waste: 872, battery: 3020 }
 }
 
 // Biscuit, Juno and Pickle leave 49.9 L of water, 81.5 L of waste and 3084 Wh.

@@ -44,9 +44,8 @@ fn Model.do_step(edit self, dog: Dog, step: Str) {
   @battery -= (time * @rate("pump")).ceil_div(600) + (water * @rate("heater")).ceil_div(10)
 }
 
-// Tries the groom, and takes it back if any step ends inside a reserve.
-fn Model.groom(edit self, dog: Dog) {
-  before = (@fresh, @waste, @battery)
+// Tries the groom. If any step ends inside a reserve, the levels go back to before the drive.
+fn Model.groom(edit self, dog: Dog, before_the_drive: (Int, Int, Int)) {
   var out = List<Text>(), low = List<Text>()
   for step in ["wash", "rinse", "dry"] {
     @do_step(dog, step)
@@ -61,7 +60,7 @@ fn Model.groom(edit self, dog: Dog) {
   mishaps = out + low
   @verdicts.push(mishaps.first() else "safe")
   if not mishaps.is_empty() {
-    (@fresh, @waste, @battery) = before
+    (@fresh, @waste, @battery) = before_the_drive
     @note("skip")
   }
 }
@@ -73,10 +72,11 @@ fn model_of(day: Day) -> Model {
   van.battery = van.rate("battery") * van.rate("battery_start") / 100
   van.note("departure")
   for stop in day.stops {
+    before_the_drive = (van.fresh, van.waste, van.battery)
     van.charge("alternator", stop.drive)
     van.note("drive")
     match stop.purpose {
-      :dog(dog) => van.groom(dog)
+      :dog(dog) => van.groom(dog, before_the_drive)
       :refill(service) => {
         if service.fills_fresh { van.fresh = van.rate("fresh_tank") }
         if service.empties_waste { van.waste = 0 }

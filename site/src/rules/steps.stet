@@ -26,9 +26,9 @@ pub fn Step.point(self) -> Point { Point { stop_id: @visit?.stop.id, phase: @pha
 
 pub fn Step.before(self) -> Levels { @after.minus(@change) }
 
-// Whether this only shows what would happen if she started a dog that isn't safe.
+// Whether this only shows what would happen if she went to a dog that isn't safe.
 pub fn Step.is_what_if(self) -> Bool {
-  @phase is :wash | :rinse | :dry and (@visit?.is_skipped else false)
+  @phase is :drive | :wash | :rinse | :dry and (@visit?.is_skipped else false)
 }
 
 pub fn Step.title(self) -> Text {
@@ -44,8 +44,8 @@ pub fn grooming_changes(rates: Rates, dog: Dog) -> List<(Phase, Levels)> {
   ]
 }
 
-// A skipped dog keeps its wash, rinse and blow-dry, so that she can see where they go wrong. One
-// more step then gives back all that they took.
+// A skipped dog keeps its drive, wash, rinse and blow-dry, so that she can see where they go wrong.
+// One more step then takes them all back.
 fn steps_of(rates: Rates, made: Visit) -> List<Step> {
   proved require is_accounted_for(rates, made) and has_true_verdict(rates, made)
   claim result.size == step_count(made) and add_up(made.setting_off, result)
@@ -62,7 +62,8 @@ fn steps_of(rates: Rates, made: Visit) -> List<Step> {
       add_step(edit steps, made, :rinse, usage.rinse(rates, dog))
       add_step(edit steps, made, :dry, usage.dry(rates, dog))
       if made.is_skipped {
-        add_step(edit steps, made, :skip, Levels {}.minus(whole_groom(rates, dog)))
+        if_she_went = made.arriving.plus(whole_groom(rates, dog))
+        add_step(edit steps, made, :skip, made.setting_off.minus(if_she_went))
       }
     }
   }

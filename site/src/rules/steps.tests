@@ -7,7 +7,7 @@ import ./stops { Purpose, Wait }
 test "a skipped dog's steps show the tank running dry, and are then given back" {
   moose = all_steps(sample_day()).filter(step => step.point().stop_id == 4)
   expect moose.map(step => (step.phase, step.after.fresh, step.is_what_if())) == [
-    (Phase.drive, 499, false),
+    (Phase.drive, 499, true),
     (Phase.wash, 261, true),
     (Phase.rinse, -306, true),
     (Phase.dry, -306, true),

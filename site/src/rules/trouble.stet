@@ -68,6 +68,9 @@ pub fn trouble_at(rates: Rates, steps: [Step], stop_id: Int) -> Trouble? {
     }
 
     if not step.is_what_if() or step.point().stop_id != stop_id { continue }
+
+    // A drive uses nothing, so it isn't to blame if she arrives inside a reserve.
+    if step.phase == :drive { continue }
     troubles.append(troubles_after(rates, step))
   }
 

@@ -23,3 +23,7 @@ test "running out is named, though another resource is low sooner" {
 test "if two resources run out in one step, the water is named" {
   expect trouble_with([(:fresh_tank, 700), (:waste_tank, 600)]) == "Juno · Rinse: fresh out"
 }
+
+test "a van that sets off inside its reserve goes wrong at the wash, and not on the drive" {
+  expect trouble_with([(:fresh_tank, 500), (:fresh_reserve, 600)]) == "Biscuit · Wash: fresh low"
+}

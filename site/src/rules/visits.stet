@@ -10,7 +10,8 @@ pub data Visit {
   setting_off: Levels,
   arriving: Levels,
   leaving: Levels,
-  // A dog that isn't safe to start is skipped, and uses nothing.
+  // A dog that isn't safe to start is skipped, and she doesn't drive to it. Then `arriving` is only
+  // what she would have if she went, and `leaving` is the same as `setting_off`.
   is_skipped: Bool,
 }
 
@@ -73,14 +74,15 @@ pub fn is_safe(rates: Rates, arriving: Levels, dog: Dog) -> Bool {
   Resource.all.all(resource => check(rates, arriving, dog, resource).spare() >= 0)
 }
 
-// Whether the levels move by just the drive, and then by just what she does at the stop.
+// Whether the levels move by just the drive, and then by just what she does at the stop. A skipped
+// dog leaves them as they were before the drive.
 pub spec fn is_accounted_for(rates: Rates, made: Visit) -> Bool {
   fits_the_van(rates, made.setting_off)
     and made.arriving
       == made.setting_off.plus(usage.drive(rates, made.setting_off, made.stop.drive))
     and made.leaving == match made.stop.purpose {
       :refill(service) => made.arriving.plus(usage.refill(rates, made.arriving, service))
-      :dog(_) if made.is_skipped => made.arriving
+      :dog(_) if made.is_skipped => made.setting_off
       :dog(dog) => made.arriving.plus(whole_groom(rates, dog))
     }
 }
@@ -99,11 +101,11 @@ pub fn visit(rates: Rates, setting_off: Levels, stop: Stop) -> Visit {
   claim fits_the_van(rates, result.arriving) and fits_the_van(rates, result.leaving)
 
   arriving = setting_off.plus(usage.drive(rates, setting_off, stop.drive))
-  (change, is_skipped) = match stop.purpose {
-    :refill(service) => (usage.refill(rates, arriving, service), false)
-    :dog(dog) if is_safe(rates, arriving, dog) => (whole_groom(rates, dog), false)
-    :dog(_) => (Levels {}, true)
+  (leaving, is_skipped) = match stop.purpose {
+    :refill(service) => (arriving.plus(usage.refill(rates, arriving, service)), false)
+    :dog(dog) if is_safe(rates, arriving, dog) => (arriving.plus(whole_groom(rates, dog)), false)
+    :dog(_) => (setting_off, true)
   }
 
-  Visit { stop, setting_off, arriving, leaving: arriving.plus(change), is_skipped }
+  Visit { stop, setting_off, arriving, leaving, is_skipped }
 }

@@ -3,18 +3,19 @@
 import ./equations { Equation, Formula, Operator, Term, rate_term }
 import ./levels { Resource }
 import ./rates { Rate, Rates }
-import ./steps { Step, grooming_changes }
+import ./steps { Phase, Step, grooming_changes }
 import ./stops { Dog, Refill, Wait }
 import ./usage
+import ./visits { Visit }
 
 pub fn working(rates: Rates, step: Step, resource: Resource) -> List<Equation> {
   sheet = Sheet { rates, step, resource }
-  stop = step.visit?.stop else return sheet.departure()
-  if step.phase == :drive { return sheet.drive(stop.drive) }
+  visit = step.visit else return sheet.departure()
+  if step.phase == :drive { return sheet.drive(visit.stop.drive) }
 
-  match stop.purpose {
+  match visit.stop.purpose {
     :refill(service) => sheet.refill(service)
-    :dog(dog) if step.phase == :skip => sheet.skip(dog)
+    :dog(dog) if step.phase == :skip => sheet.skip(visit, dog)
     :dog(dog) if step.phase == :dry => sheet.dry(dog)
     :dog(dog) => sheet.spray(dog)
   }
@@ -159,9 +160,10 @@ fn Sheet.dry(self, dog: Dog) -> List<Equation> {
   @changed(:minus, [used.rounded(:up), timing])
 }
 
-fn Sheet.skip(self, dog: Dog) -> List<Equation> {
+fn Sheet.skip(self, visit: Visit, dog: Dog) -> List<Equation> {
+  drive = (Phase.drive, usage.drive(@rates, visit.setting_off, visit.stop.drive))
   var formula = Formula(@before())
-  for (phase, change) in grooming_changes(@rates, dog) {
+  for (phase, change) in [drive] + grooming_changes(@rates, dog) {
     amount = change.get(@resource)
     if amount == 0 { continue }
     term = Term {

@@ -61,7 +61,7 @@ view Remark() {
     </p>
   } else if selection.step.phase == :skip {
     <p class="note">
-      "The round goes on without this dog, so its wash, rinse and blow-dry are given back."
+      "The round goes on without this dog, so its drive, wash, rinse and blow-dry are taken back."
     </p>
   } else if selection.step.change.get(selection.resource) == 0 {
     <p class="note">"This step doesn't move this gauge."</p>

@@ -39,6 +39,18 @@ test "a figure from another step leads to that step" {
   expect answers(tab) == ["26.1 L", "23.8 L", "6.8 min"]
 }
 
+test "a skipped dog's drive is taken back, and is marked as only what would happen" {
+  tab = open_tab("/")
+  tab.click("Battery at Moose · Skipped")
+  expect answers(tab) == ["3084 Wh"]
+  expect tab.texts(css(".operator")) == ["=", "−", "+", "+", "+"]
+  expect tab.texts(css(".amount")) == ["1613 Wh", "200 Wh", "202 Wh", "479 Wh", "990 Wh"]
+  tab.click("Drive not done")
+  expect answers(tab)[0] == "3284 Wh" and tab.has_text(css("aside"), "only what would happen")
+  tab.click("Battery at Olive · Drive")
+  expect answers(tab)[0] == "3164 Wh" and not tab.has_text(css("aside"), "only what would happen")
+}
+
 test "one dog's rinse time leaves the usual figure, and the other double coat, alone" {
   tab = open_tab("/")
   tab.type("Moose's rinse time", "30")

@@ -34,7 +34,7 @@ test "Olive's verdict and readings are the same once Moose, whom she skips, is r
 test "a card leads to where its dog goes wrong, or else to its end" {
   tab = open_tab("/")
   tab.click(card("Willow"))
-  expect gauges(tab) == ["6.8 L", "120.4 L", "3088 Wh"]
+  expect gauges(tab) == ["6.8 L", "120.4 L", "2888 Wh"]
   tab.click(card("Biscuit"))
   expect gauges(tab) == ["116.5 L", "21.3 L", "4300 Wh"]
   expect tab.has_text(css(".moment"), "Biscuit · Blow-dry")

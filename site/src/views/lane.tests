@@ -18,6 +18,9 @@ test "a gauge says when its reading is only what would happen" {
   tab.click("Fresh water at Moose · Rinse")
   expect gauges(tab) == ["−30.6 L", "154.1 L", "2603 Wh"]
   expect tab.texts(css(".caution")) == ["would run out", "into the reserve", "if you started"]
+  tab.click("Battery at Moose · Drive")
+  expect gauges(tab) == ["49.9 L", "81.5 L", "3284 Wh"]
+  expect tab.texts(css(".caution")) == ["if you started", "if you started", "if you started"]
 }
 
 test "a tank that's just emptied or just filled hasn't run out or overflowed" {
@@ -43,9 +46,9 @@ test "each trace is drawn from its own levels, and runs flat past a skipped dog"
 
   // Full is at 10 and empty at 90, but the water's scale reaches down to −30.6 L.
   (resource, start, past_moose) = each(
-    ("fresh", "0.00,10.00", "54.17,52.25 66.67,52.25"),
-    ("waste", "0.00,90.00", "54.17,49.25 66.67,49.25"),
-    ("battery", "0.00,10.00", "54.17,37.46 66.67,37.46"),
+    ("fresh", "0.00,10.00", "50.00,52.25 66.67,52.25"),
+    ("waste", "0.00,90.00", "50.00,49.25 66.67,49.25"),
+    ("battery", "0.00,10.00", "50.00,40.66 66.67,40.66"),
   )
   course = tab.attribute(css("[data-resource={resource}] .course"), "points") else ""
   expect course.starts_with(start) and course.contains(past_moose)
@@ -53,7 +56,7 @@ test "each trace is drawn from its own levels, and runs flat past a skipped dog"
 
 test "a dashed line is red only where it's inside the reserve" {
   tab = open_tab("/")
-  expect tab.count(css("[data-resource=fresh] .what-if")) == 6
+  expect tab.count(css("[data-resource=fresh] .what-if")) == 8
   expect Resource.all.map(it => tab.count(css("[data-resource={it.name}] .what-if.alarm")))
     == [4, 2, 0]
 }
@@ -76,10 +79,12 @@ test "the arrow keys move along a trace and between traces, and stop at the ends
 test "a dashed line runs from the level before its step to the level after it" {
   tab = open_tab("/")
 
-  // Moose's wash is the 14th of 24 columns, and would take the battery from 3284 to 3082 Wh.
-  line = css("[data-resource=battery] line:first-of-type")
+  // Moose's drive and wash are the 13th and 14th of 24 columns, and would take the battery from
+  // 3084 to 3284 Wh, and then to 3082.
+  (nth, expected) = each((1, "50.00 40.66 54.17 37.46"), (2, "54.17 37.46 58.33 40.69"))
+  line = css("[data-resource=battery] line:nth-of-type({nth})")
   ends = ["x1", "y1", "x2", "y2"].filter_map(name => tab.attribute(line, name)?.to_float())
-  expect ends.map(end => end.to_fixed(2)) == ["54.17", "37.46", "58.33", "40.69"]
+  expect ends.map(end => end.to_fixed(2)).join(" ") == expected
 }
 
 test "every stop's steps stay under its card once there's a refill" {

@@ -14,7 +14,7 @@ test "the changes that are printed add up to each reading, and to the gauges" {
   tab.resize(1440, 3000)  // Only the rows in sight are drawn.
   tab.click("Try a refill before Olive")
   tab.click("Battery at Willow · Blow-dry")
-  expect gauges(tab) == ["96.9 L", "38.9 L", "2528 Wh"]
+  expect gauges(tab) == ["96.9 L", "38.9 L", "2328 Wh"]
 
   for resource in Resource.all {
     column = ".reading[data-resource={resource.name}]"
@@ -30,8 +30,13 @@ test "a skipped dog's rows are marked, and any figure opens its arithmetic" {
   tab = open_tab("/")
   tab.resize(1440, 3000)
   rows = tab.texts(css(".ledger tr:has(.title)"))
+  expect rows[12] == "Pickle · Blow-dry 49.9 L 81.5 L −150 Wh 3084 Wh"
+  expect rows[13] == "Moose · Drive if started 49.9 L 81.5 L +200 Wh 3284 Wh"
   expect rows[15] == "Moose · Rinse if started −56.7 L −30.6 L +51.1 L 154.1 L −479 Wh 2603 Wh"
-  expect rows[17] == "Moose · Skipped +80.5 L 49.9 L −72.6 L 81.5 L +1671 Wh 3284 Wh"
+  expect rows[17] == "Moose · Skipped +80.5 L 49.9 L −72.6 L 81.5 L +1471 Wh 3084 Wh"
+  expect rows[18] == "Olive · Drive 49.9 L 81.5 L +80 Wh 3164 Wh"
+  expect rows[21] == "Olive · Blow-dry 43.6 L 87.2 L −90 Wh 3020 Wh"
+  expect rows[26] == "Willow · Skipped +36.8 L 43.6 L −33.2 L 87.2 L +692 Wh 3020 Wh"
   tab.click(css(".change", text: "−770 Wh"))
   expect tab.texts(css(".sum strong")) == ["3238 Wh", "770 Wh", "30.8 min"]
 }

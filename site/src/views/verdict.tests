@@ -38,6 +38,12 @@ test "a flat battery is reported, though its reserve goes a step earlier" {
       + "To finish and keep your reserve, you need 862 Wh more charge."
 }
 
+test "a skipped dog's own shortfall counts the charge from the drive to it" {
+  tab = open_sample_with([(:battery, 2416)])
+  expect tab.texts(css(".score strong")) == ["3/6"]
+  expect reason(tab).ends_with("4.1 L more waste room and 1471 Wh more charge.")
+}
+
 test "a round that works says what's left at the end" {
   tab = open_sample_with([(:flow, 20)])
   expect headline(tab) == "You can finish every dog and keep your reserve"
