@@ -3,6 +3,8 @@ import ../helpers { gauges, names }
 
 with test_tabs
 
+const typed_drive = "Drive from the last stop, typed"
+
 test "she enters her own round by size, coat and dirtiness" {
   tab = open_tab("/")
   for step in ["Start over", "Clear the round for a new day", "Add a dog"] { tab.click(step) }
@@ -42,4 +44,25 @@ test "a stray click beside the form doesn't throw away the dog in it" {
   tab.pointer_up()
   tab.click("Add to the round")
   expect tab.texts(css(".stop"))[6].starts_with("Fern Giant")
+}
+
+test "a mistyped drive adds no dog, however often she tries, until it's put right" {
+  tab = open_tab("/")
+  tab.click("Add a dog")
+  tab.type("Name", "Fern")
+  tab.click("Giant")
+  tab.type(typed_drive, "2x")
+  for _ in 0..2 {
+    tab.click("Add to the round")
+    expect names(tab).size == 6 and tab.value("Name") == "Fern"
+  }
+
+  tab.type(typed_drive, "181")
+  tab.press("enter")
+  expect names(tab).size == 6 and tab.value("Name") == "Fern"
+
+  tab.type(typed_drive, "2")
+  tab.click("Add to the round")
+  expect tab.texts(css(".stop"))[6].starts_with("Fern Giant")
+  expect tab.value("Drive here, typed") == "2.0"
 }
