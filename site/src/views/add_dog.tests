@@ -1,4 +1,4 @@
-import test_tabs { css, open_tab }
+import test_tabs { BrowserTab, css, open_tab }
 import ../helpers { gauges, names }
 
 with test_tabs
@@ -65,4 +65,67 @@ test "a mistyped drive adds no dog, however often she tries, until it's put righ
   tab.click("Add to the round")
   expect tab.texts(css(".stop"))[6].starts_with("Fern Giant")
   expect tab.value("Drive here, typed") == "2.0"
+}
+
+type Entry = typed(Text) | dragged_to_the_end | slid_to_the_start
+
+// Each way to enter a drive, and the minutes that it means, if any.
+const entries: List<(Entry, Text?)> = [
+  (:typed("2x"), none),
+  (:typed("2"), "2.0"),
+  (:typed(""), none),
+  (:typed("180.1"), none),
+  (:typed("2.05"), none),
+  (:typed("15.0"), "15.0"),
+  (:dragged_to_the_end, "180.0"),
+  (:slid_to_the_start, "0.0"),
+]
+
+fn enter(tab: BrowserTab, entry: Entry) {
+  slider = "Drive from the last stop"
+  match entry {
+    :typed(text) => tab.type(typed_drive, text)
+    :dragged_to_the_end => {
+      tab.point_at(slider, 100.0, 12.0)
+      tab.pointer_down()
+      tab.point_at(slider, tab.bounding_box(slider).width, 12.0)
+      tab.pointer_up()
+    }
+    :slid_to_the_start => {
+      tab.finger_down(slider, 100.0, 12.0)
+      tab.finger_move(slider, 0.0, 12.0)
+      tab.finger_up()
+    }
+  }
+}
+
+type Sending = by_click | by_tap | by_enter_in_the_drive | by_enter_in_the_name
+
+test "a dog is added just when her last entry for the drive was good, and with that figure" {
+  set_time_limit(120s)
+  (first, _) = entries[each(0, 1)]
+  sending = Sending.all[each(0..Sending.all.size)]
+  tab = open_tab("/")
+  for step in ["Start over", "Clear the round for a new day"] { tab.click(step) }
+  for (last, minutes) in entries {
+    tab.click("Add a dog")
+    enter(tab, first)
+    tab.press("tab")
+    enter(tab, last)
+    match sending {
+      :by_click => tab.click("Add to the round")
+      :by_tap => tab.tap("Add to the round")
+      :by_enter_in_the_drive => tab.press_in(typed_drive, "enter")
+      :by_enter_in_the_name => tab.press_in("Name", "enter")
+    }
+
+    if minutes is some(meant) {
+      expect names(tab) == ["Dog 1"] and tab.value("Drive here, typed") == meant
+      tab.click("Undo")
+    } else {
+      expect names(tab).is_empty()
+      expect tab.has_text(css("dialog [role=alert]"), "from 0.0 to 180.0 min")
+      tab.click("Cancel")
+    }
+  }
 }
