@@ -19,9 +19,11 @@ pub view AddDog() {
 view NewDog(on.close) {
   var dog = Dog { name: "", size: :medium, coat: :smooth, dirt: :tidy }
   var drive: Wait = usual_drive
+  var is_drive_mistyped = false
   live stand_in = "Dog {plan.dog_count + 1}"
 
   fn add() {
+    if @is_drive_mistyped { return }
     name = if @dog.name.is_blank() { @stand_in } else { @dog.name.trim() }
     id = plan.add_dog(Dog { ..@dog, name }, @drive) else return
     selection.select_stop(id)
@@ -36,7 +38,13 @@ view NewDog(on.close) {
         "Name" <input autofocus autocomplete="off" placeholder={@stand_in} value={edit @dog.name}/>
       </label>
       <Traits dog={@dog} on.choose={@dog = value}/>
-      <WaitSlider label="Drive from the last stop" amount={@drive} on.set={@drive = value}/>
+      <WaitSlider
+        label="Drive from the last stop"
+        amount={@drive}
+        is_in_form={true}
+        on.set={(@drive, @is_drive_mistyped) = (value, false)}
+        on.refuse={@is_drive_mistyped = true}
+      />
       <footer>
         <button type="button" class="ghost" on.click={on.close()}>"Cancel"</button>
         <button class="primary">"Add to the round"</button>

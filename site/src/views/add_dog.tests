@@ -129,3 +129,14 @@ test "a dog is added just when her last entry for the drive was good, and with t
     }
   }
 }
+
+test "a drag puts right a mistyped drive whose field she hasn't left" {
+  (drag, minutes) = each((Entry.dragged_to_the_end, "180.0"), (Entry.slid_to_the_start, "0.0"))
+  tab = open_tab("/")
+  tab.click("Add a dog")
+  tab.type(typed_drive, "2x")
+  enter(tab, drag)
+  expect not tab.has_text(css("dialog"), "has to be")
+  tab.click("Add to the round")
+  expect tab.value("Drive here, typed") == minutes
+}

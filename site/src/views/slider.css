@@ -14,6 +14,8 @@
   text-align: right;
 }
 
+.entry :global([aria-invalid="true"]) { border-color: var(--short) }
+
 [type="range"] {
   grid-column: 1 / -1;
   width: 100%;
@@ -22,3 +24,6 @@
   margin: 0;
   cursor: ew-resize;
 }
+
+/* This comes and goes as a button is pressed. It always has its room, or the press would miss. */
+.mistake { grid-column: 1 / -1; min-height: 2lh; margin: 0; color: var(--short); font-size: 12px; line-height: 15px }

@@ -9,20 +9,40 @@ import ./typed_field { TypedField }
 // that first amount is held until the finger slides along or lifts, and a scroll drops it.
 type Landing = nothing_held | expected | held(Int)
 
-pub view Slider(label: Str, unit: Unit, amount: Int, low: Int, high: Int, step: Int, on.set: Int) {
+// A typed figure that's refused gives way to the amount that's still in force. In a form, none is
+// in force yet, so what she typed stays, with the reason, until she gives a good one.
+pub view Slider(
+  label: Str,
+  unit: Unit,
+  amount: Int,
+  low: Int,
+  high: Int,
+  step: Int,
+  is_in_form: Bool = false,
+  on.set: Int,
+  on.refuse,
+) {
   var landing = Landing.nothing_held
+  var mistyped: Text? = none
+  live kind = if unit.has_tenths { "a number with at most one decimal" } else { "a whole number" }
+  live demand = "has to be {@kind}, from {unit.digits(low)} to {unit.show(high)}."
+
+  fn set(number: Int) {
+    @mistyped = none
+    on.set(number)
+  }
 
   fn slide_to(number: Int) {
     if @landing == :expected {
       @landing = :held(number)
     } else {
       @landing = :nothing_held
-      on.set(number)
+      set(number)
     }
   }
 
   fn let_go() {
-    if @landing is :held(number) { on.set(number) }
+    if @landing is :held(number) { set(number) }
     end_gesture()
   }
 
@@ -33,14 +53,11 @@ pub view Slider(label: Str, unit: Unit, amount: Int, low: Int, high: Int, step: 
 
   fn accept(typed: Str) {
     if unit.parse(typed) is some(number) and low <= number <= high {
-      on.set(number)
+      set(number)
       plan.end_gesture()
     } else {
-      kind = if unit.has_tenths { "a number with at most one decimal" } else { "a whole number" }
-      toasts.show(
-        "{label} has to be {kind}, from {unit.digits(low)} to {unit.show(high)}.",
-        kind: :warning,
-      )
+      if is_in_form { @mistyped = typed } else { toasts.show("{label} {@demand}", kind: :warning) }
+      on.refuse()
     }
   }
 
@@ -51,7 +68,8 @@ pub view Slider(label: Str, unit: Unit, amount: Int, low: Int, high: Int, step: 
         class="figure"
         inputmode="decimal"
         aria-label="{label}, typed"
-        text={unit.digits(amount)}
+        aria-invalid={@mistyped is not none}
+        text={@mistyped else unit.digits(amount)}
         on.finish={accept(value)}
       />
       <small>{unit.symbol.trim()}</small>
@@ -70,6 +88,11 @@ pub view Slider(label: Str, unit: Unit, amount: Int, low: Int, high: Int, step: 
       on.pointercancel={end_gesture()}
       on.blur={plan.end_gesture()}
     />
+    if is_in_form {
+      <p class="mistake" role="alert">
+        if @mistyped is not none { "This {@demand}" }
+      </p>
+    }
   </div>
 }
 

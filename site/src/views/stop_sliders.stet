@@ -46,7 +46,7 @@ pub view PlugSlider(stop: Stop) {
   />
 }
 
-pub view WaitSlider(label: Str, amount: Int, on.set: Int) {
+pub view WaitSlider(label: Str, amount: Int, is_in_form: Bool = false, on.set: Int, on.refuse) {
   <Slider
     label={label}
     unit={:minutes}
@@ -54,6 +54,8 @@ pub view WaitSlider(label: Str, amount: Int, on.set: Int) {
     low={0}
     high={longest_wait}
     step={10}
+    is_in_form={is_in_form}
     on.set={on.set(value)}
+    on.refuse={on.refuse()}
   />
 }
