@@ -50,6 +50,21 @@ test "a typed figure is used, and outlasts a reload" {
   expect gauges(tab)[0] == "−20.1 L"
 }
 
+test "a trailing point or zeros are accepted, but a finer figure changes nothing" {
+  (rate, typed, shown) = each(
+    (Rate.flow, "8.00", "8.0"),
+    (Rate.flow, "8.", "8.0"),
+    (Rate.flow, "4.50", "4.5"),
+    (Rate.dryer, "1600.0", "1600"),
+    (Rate.flow, "8.05", "3.5"),
+    (Rate.dryer, "1600.5", "1500"),
+  )
+  tab = open_assumptions()
+  tab.type("{rate.label}, typed", typed)
+  tab.press("enter")
+  expect tab.value("{rate.label}, typed") == shown
+}
+
 test "a figure that can't be used is put back, with the reason" {
   tab = open_assumptions()
   tab.type("Sprayer flow, typed", each("", "fast", "0", "12.1", "3.55"))
