@@ -23,3 +23,21 @@ test "what isn't a number in this unit is refused" {
 test "what a field shows reads back" (unit: Unit, amount: u16) {
   expect unit.parse(unit.digits(amount)) == Int(amount)
 }
+
+test "every spelling of an amount reads as that amount, and anything finer is refused" (
+  unit: Unit,
+  amount: u16,
+  zero_count: u8,
+  pick: u8,
+) {
+  (whole, tenths) = if unit.has_tenths { (amount / 10, "{amount % 10}") } else { (amount, "") }
+  padded = "{whole}.{tenths}{"0".repeat(zero_count)}"
+  expect unit.parse(padded) == Int(amount)
+  expect unit.parse("{padded}{pick % 9 + 1}{each("", "0")}") is none
+  if tenths is "" | "0" { expect unit.parse("{whole}.") == Int(amount) }
+}
+
+test "a comma between thousands is never taken for a point" (unit: Unit, pick: u16) {
+  if unit.has_tenths { return }
+  expect unit.parse("{pick % 999 + 1},000") is none
+}
