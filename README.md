@@ -33,6 +33,7 @@ The sample round and its rates are made up. Put in your own figures before you r
 - **A dog that isn't safe is skipped,** so a smaller dog after it can still be safe, and its card then says "if you skip Moose". A dashed line shows what driving there and starting it would do. The ledger lists those steps, and one more that takes them all back.
 - A dog that leaves exactly the reserve is safe. Each of the three resources has its own reserve.
 - Amounts are in tenths of a litre, tenths of a minute and whole watt-hours. Use is rounded up and gain is rounded down, and the arithmetic says where. Nothing is rounded again for display.
+- A comma may be typed for the point. In a unit with no decimals, a figure such as "1,000" is refused, since it could mean one or a thousand.
 - A dog's own rinse time replaces the whole of coat × size × dirt, and stays until she puts it back.
 - Driving charges the battery. A new refill stop has no drive and no time plugged in until she sets them, so the suggested refill never counts on charging.
 

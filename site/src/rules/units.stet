@@ -37,18 +37,18 @@ pub fn Unit.show_change(self, amount: Int) -> Text {
 // Reads what someone typed. It refuses a number that's finer than the unit, and doesn't round it.
 pub fn Unit.parse(self, typed: Str) -> Int? {
   text = typed.trim().replace(",", ".")
-  (whole_digits, decimals) = text.cut('.')
-  whole = if whole_digits.is_empty() and decimals is not none {
-    0
-  } else {
-    try whole_digits.parse_digits(10)
+  if text is "" | "." { return none }
+  (whole_digits, after_point) = text.cut('.')
+  whole = if whole_digits.is_empty() { 0 } else { try whole_digits.parse_digits(10) }
+  decimals = (after_point else "").pad_end(1, '0')
+
+  places = if @has_tenths { 1 } else { 0 }
+  if decimals.bytes[places..].any(digit => digit != '0') { return none }
+  if @has_tenths {
+    return (try whole.checked_mul(10)).checked_add(try decimals[0].to_digit(10))
   }
 
-  if not @has_tenths {
-    return if decimals is none { whole } else { none }
-  }
-
-  tenths = decimals else "0"
-  if tenths.size != 1 { return none }
-  (try whole.checked_mul(10)).checked_add(try tenths.parse_digits(10))
+  // Zeros do change the value if "1,000" means a thousand, and there's no telling whether it does.
+  if typed.has(',') and 1 <= whole <= 999 and decimals.size == 3 { return none }
+  whole
 }

@@ -10,6 +10,8 @@ test "an amount is printed to its last digit" {
 test "a number may be typed with a point, a comma or neither" {
   expect Unit.minutes.parse(" 7 ") == 70
   expect Unit.minutes.parse("7,5") == 75
+  expect Unit.minutes.parse("7,50") == 75
+  expect Unit.watts.parse("1500,0") == 1500
   expect Unit.minutes.parse(".5") == 5
   expect Unit.watts.parse("1500") == 1500
 }
@@ -18,6 +20,10 @@ test "what isn't a number in this unit is refused" {
   expect Unit.minutes.parse(each("", ".", "soon", "-3", "7.25", "1.2.3", "9223372036854775807"))
     is none
   expect Unit.watts.parse(each("1,500", "1.5")) is none
+}
+
+test "only zeros may trail a figure" (unit: Unit) {
+  expect unit.parse(each(",", "8..", "8.0.", "8.0x", "8.é", "8. 0", "8.-0")) is none
 }
 
 test "what a field shows reads back" (unit: Unit, amount: u16) {

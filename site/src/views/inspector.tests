@@ -55,7 +55,7 @@ test "however she leaves any kind of field, it's as if she had pressed Enter" {
 
 test "a field that she leaves as she found it changes nothing" {
   tab = open_tab("/")
-  tab.type("Moose's rinse time, typed", "16.2")
+  tab.type("Moose's rinse time, typed", each("16.2", "16.20"))
   tab.press("tab")
   expect tab.is_disabled("Undo")
   tab.type("Double coat rinse", "50")

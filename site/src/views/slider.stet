@@ -53,7 +53,8 @@ pub view Slider(
 
   fn accept(typed: Str) {
     if unit.parse(typed) is some(number) and low <= number <= high {
-      set(number)
+      // Another spelling of the same amount is no change, so it gives no dog its own rinse time.
+      if number != amount or @mistyped is not none { set(number) }
       plan.end_gesture()
     } else {
       if is_in_form { @mistyped = typed } else { toasts.show("{label} {@demand}", kind: :warning) }
