@@ -1,14 +1,47 @@
 // Tries a refill stop in each gap between two dogs.
 import ./day { Day }
 import ./forecast { count_safe, forecast, forecast_with_refill }
+import ./visits { Visit }
 
-// `clear_run` is how many stops would come before the first dog that's skipped.
-pub data Trial { key position: Size, safe_dogs: Size, clear_run: Size }
+// `clear_run` is how many stops would come before the first dog that's skipped. `lost` has the
+// positions, in today's round, of the dogs that the refill would cost their turn.
+pub data Trial { key position: Size, safe_dogs: Size, clear_run: Size, lost: List<Size> = [] }
 
 spec fn is_between_dogs(day: Day, position: Int) -> Bool {
   1 <= position < day.stops.size
     and day.stops[position - 1].purpose is :dog(_)
     and day.stops[position].purpose is :dog(_)
+}
+
+// Whether `lost` has just the dogs that are safe `now` and skipped `then`, once each and in order.
+spec fn are_the_losers(lost: [Size], now: [Visit], then: [Visit]) -> Bool {
+  (every at in lost { at < now.size })
+    and (every i in 1..lost.size { lost[i - 1] < lost[i] })
+    and every at, made in now {
+      lost.has(at)
+        == (not made.is_skipped
+          and any later in then { later.stop.id == made.stop.id and later.is_skipped })
+    }
+}
+
+// `then` is the forecast with a refill at `position`, which moves each later stop along by one.
+fn find_losers(now: [Visit], then: [Visit], position: Size) -> List<Size> {
+  proved require then.size == now.size + 1 and position <= now.size
+  proved require every at in 0..position { then[at] == now[at] }
+  proved require every at, made in now {
+    every i, later in then {
+      (later.stop.id == made.stop.id) == (i == if at < position { at } else { at + 1 })
+    }
+  }
+
+  claim are_the_losers(result, now, then)
+
+  var lost = List<Size>()
+  for at in position..now.size {
+    if not now[at].is_skipped and then[at + 1].is_skipped { lost.push(at) }
+  }
+
+  lost
 }
 
 pub fn trials(day: Day) -> List<Trial> {
@@ -29,12 +62,22 @@ pub fn trials(day: Day) -> List<Trial> {
     }
   }
 
+  claim every trial in result {
+    if forecast(day) returns now
+        and day.with_refill(trial.position) returns changed
+        and forecast(changed) returns then {
+      are_the_losers(trial.lost, now, then)
+    }
+  }
+
+  without = forecast(day)
   var tried = List<Trial>()
   for position in 1..day.stops.size {
     if not day.stops[position - 1].is_dog() or not day.stops[position].is_dog() { continue }
     visits = forecast_with_refill(day, position)
     clear_run = visits.find_where(visit => visit.is_skipped) else visits.size
-    tried.push(Trial { position, safe_dogs: count_safe(visits), clear_run })
+    lost = find_losers(without, visits, position)
+    tried.push(Trial { position, safe_dogs: count_safe(visits), clear_run, lost })
   }
 
   tried

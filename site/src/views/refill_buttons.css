@@ -19,11 +19,14 @@
 /* This points up at the gap between the two cards. */
 .gap::before { content: ""; position: absolute; bottom: 100%; left: 50%; height: 12px; border-left: 1px solid #45c8ff80 }
 .gap:hover, .gap.best { border-style: solid; background: var(--fresh); color: var(--night); font-weight: 700 }
+.gap.costly { border-color: var(--tight); color: var(--tight) }
+.gap.costly:is(:hover, .best) { background: var(--tight); color: var(--night) }
+.mark { display: flex; flex: none; align-items: center; height: 1lh }
 
 .suggestion {
   flex: none;
   gap: 10px;
-  max-width: 220px;
+  max-width: 250px;
   height: auto;
   padding: 9px 14px;
   border: 1px solid var(--fresh);
@@ -36,6 +39,7 @@
 .suggestion span { display: grid }
 .suggestion strong { overflow: hidden; text-overflow: ellipsis; white-space: nowrap }
 .suggestion small { color: var(--ink); font-size: 12px; font-weight: 400 }
+.suggestion .cost { display: flex; gap: 4px; color: var(--tight); white-space: normal; overflow-wrap: anywhere }
 
 @media (width < 640px) {
   .caption { padding-left: 8px }

@@ -3,6 +3,7 @@ import icons { Icon }
 import ../plan
 import ../rules/refills { Trial }
 import ../selection
+import ./wording { in_a_sentence }
 
 // A button under each gap between two dogs, which says how many would be safe with a refill there.
 pub view RefillGaps() {
@@ -11,16 +12,19 @@ pub view RefillGaps() {
   </div>
   <div class="gaps">
     for trial in plan.refill_trials {
+      caveat = if warning(trial) is some(words) { ". {words}." } else { "" }
       <button
         class="gap"
         class.best={trial == plan.best_refill}
+        class.costly={not trial.lost.is_empty()}
         style.left="{100.0 * F64(trial.position) / F64(plan.today.stops.size)}%"
-        aria-label="Try a refill before {next_dog(trial)}"
-        data-tip="A refill here makes {outcome(trial)}"
+        aria-label="Try a refill before {next_dog(trial)}{caveat}"
+        data-tip="A refill here makes {outcome(trial)}{caveat}"
         on.click={try_refill(trial, event)}
       >
         <Icon name={icons.droplet}/>
         "{trial.safe_dogs}/{plan.dog_count}"
+        if not trial.lost.is_empty() { <WarningMark/> }
       </button>
     }
   </div>
@@ -33,13 +37,21 @@ pub view Suggestion() {
     <Icon name={icons.droplets}/>
     <span>
       <strong>"Refill before {next_dog(trial)}"</strong><small>"makes {outcome(trial)}"</small>
+      if warning(trial) is some(words) { <small class="cost"><WarningMark/>{words}</small> }
     </span>
   </button>
 }
 
+view WarningMark() { <i class="mark"><Icon name={icons.triangle_alert}/></i> }
+
 fn next_dog(trial: Trial) -> Text { plan.today.stops[trial.position].name() }
 
 fn outcome(trial: Trial) -> Text { "{trial.safe_dogs} of {plan.dog_count} dogs safe" }
+
+fn warning(trial: Trial) -> Text? {
+  if trial.lost.is_empty() { return none }
+  "{in_a_sentence(trial.lost.map(at => plan.today.stops[at].name()))} would no longer be safe"
+}
 
 fn try_refill(trial: Trial, click: PointerEvent) {
   // The buttons shift once a stop is added, so a double click would add a second one elsewhere.

@@ -3,6 +3,8 @@ import ../helpers { card, gauges, headline, names, open_sample_with }
 
 with test_tabs
 
+fn gap(index: Int) -> Text { css(".gap:nth-child({index + 1})") }
+
 test "each gap says how many dogs a refill there would make safe, and the best is suggested" {
   tab = open_tab("/")
   expect tab.texts(css(".gap")) == ["5/6", "5/6", "6/6", "5/6", "5/6"]
@@ -58,9 +60,48 @@ test "each gap's count comes true, even where a refill leaves fewer dogs safe" {
   counts = tab.texts(css(".gap"))
   expect counts == ["5/6", "4/6", "4/6", "5/6", "5/6"]
   expect tab.texts(css(".score strong")) == ["5/6"] and tab.count(css(".suggestion")) == 0
-  for i, name in names(tab)[1..] {
-    tab.click("Try a refill before {name}")
-    expect tab.texts(css(".score strong")) == [counts[i]]
+  for i, count in counts {
+    tab.click(gap(i))
+    expect tab.texts(css(".score strong")) == [count]
     tab.click("Undo")
   }
+}
+
+test "a gap warns of just the dogs that its refill would cost, in round order" {
+  // The count stays in the first of these, and falls in the second.
+  (tab, score, lost) = if each(true, false) {
+    (open_sample_with([(:battery, 3900)]), "4/6", "Olive")
+  } else {
+    (
+      open_sample_with([(:fresh_tank, 1500), (:battery, 4400), (:alternator, 0)]),
+      "5/6",
+      "Olive and Willow",
+    )
+  }
+
+  expect tab.texts(css(".score strong")) == [score]
+  expect tab.texts(css(".gap")) == ["5/6", "4/6", "4/6", "5/6", "5/6"]
+
+  for i, name in names(tab)[1..] {
+    warns = name is "Pickle" | "Moose"
+    (safe, warning) = if warns { (4, ". {lost} would no longer be safe.") } else { (5, "") }
+    expect tab.is_visible(css(".gap:nth-child({i + 1}) .mark")) == warns
+    expect tab.name_of(gap(i)) == "Try a refill before {name}{warning}"
+    expect tab.attribute(gap(i), "data-tip") == "A refill here makes {safe} of 6 dogs safe{warning}"
+  }
+}
+
+test "no refill costs a dog in the sample round" { expect open_tab("/").count(css(".mark")) == 0 }
+
+test "the suggestion says whom it costs, though it makes more dogs safe" {
+  tab = open_sample_with([(:flow, 45), (:fresh_start, 90), (:battery, 4600)])
+  safe_dogs = css(".stop[data-tone=safe] strong")
+  expect tab.texts(safe_dogs) == ["Biscuit", "Juno", "Olive"]
+  expect tab.texts(css(".suggestion"))
+    == ["Refill before Pickle makes 4 of 6 dogs safe Olive would no longer be safe"]
+  expect tab.is_visible(css(".gap.best .mark"))
+
+  // Pickle takes 18.5 L of the full tank and Moose 103.5, which leaves 3.0 above the reserve.
+  tab.click(css(".suggestion"))
+  expect tab.texts(safe_dogs) == ["Biscuit", "Juno", "Pickle", "Moose"]
 }
