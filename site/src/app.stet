@@ -1,4 +1,5 @@
 import icons { Icon }
+import widgets/dialog
 import widgets/menus
 import widgets/shortcuts
 import widgets/toasts
@@ -18,6 +19,11 @@ import ./views/verdict { Verdict }
 claim never uses Rates.set except [RateSlider]
 claim never uses Day.load_sample_rates except [StartOver]
 claim never uses Rates.new except [StartOver, plan.store]
+
+// Figures that she has measured are never thrown away unless she says so.
+claim before plan.load_sample_rates() {
+  Rates.is_sample returned true or dialog.confirm returned true
+}
 
 type Shortcut = undo | redo
 
@@ -44,6 +50,7 @@ view Page() {
       <Inspector/>
       <Ledger/>
     </main>
+    <dialog.ConfirmDialog/>
     <toasts.ToastList/>
     <tooltips.Tooltips/>
   </div>
@@ -76,13 +83,30 @@ view Toolbar() {
 }
 
 view StartOver() {
+  action ask_for_sample_rates() {
+    skip if running
+
+    if not plan.today.rates.is_sample() {
+      is_sure = await dialog.confirm(
+        "Go back to the sample assumptions?",
+        detail: "This replaces your own figures, and there's no other copy of them. "
+          + "You can undo it only until the page is reloaded.",
+        accept: "Replace my figures",
+        is_destructive: true,
+      )
+      if not is_sure { return }
+    }
+
+    plan.load_sample_rates()
+  }
+
   <menus.Menu class="ghost">
     view label() { "Start over" }
     <menus.MenuItem on.click={plan.clear_round()}>"Clear the round for a new day"</menus.MenuItem>
     <menus.MenuItem on.click={plan.load_sample_round()}>
       "Go back to the sample round"
     </menus.MenuItem>
-    <menus.MenuItem on.click={plan.load_sample_rates()}>
+    <menus.MenuItem on.click={ask_for_sample_rates()}>
       "Go back to the sample assumptions"
     </menus.MenuItem>
   </menus.Menu>

@@ -70,6 +70,13 @@ pub fn Rates.new() -> Rates { Rates { chosen: Map() } }
 
 pub fn Rates.get(self, rate: Rate) -> Amount { @chosen.get(rate) else rate.sample }
 
+// A rate that she has set back to its sample value counts as the sample's.
+pub fn Rates.is_sample(self) -> Bool {
+  claim result == every rate: Rate { @get(rate) == rate.sample }
+
+  Rate.all.all(rate => @get(rate) == rate.sample)
+}
+
 pub fn Rates.set(edit self, rate: Rate, amount: Amount) {
   require rate.allows(amount)
   claim @get(rate) == amount
