@@ -26,7 +26,7 @@ The sample round and its rates are made up. Put in your own figures before you r
 - **A typed figure may end in a point or in zeros,** as "8." and "8.00" do. One that's finer than its unit is refused, and never rounded.
 - **A refill says whom it costs.** If it would make any dog that's safe now unsafe, its button has a warning mark, whether the count falls, stays or rises. Its tip, its spoken label and the suggestion name exactly those dogs, in round order. That doesn't affect which refill is suggested.
 - **"Go back to the sample assumptions" asks first,** if any of hers differs from the sample. The other two choices under "Start over" don't ask.
-- **On a phone, a point that she selects stays in sight** above the drawer, along with its gauge.
+- **On a phone, a point that she selects stays in sight** above the drawer, along with its gauge. The page scrolls there if it has to, even from the ledger. Selecting a card leaves the page where it is.
 
 ## Where the brief was silent
 

@@ -19,6 +19,9 @@ pub var is_drawer_up = false
 var point = plan.first_trouble?.step.point() else Point { stop_id: none, phase: :departure }
 pub var resource = plan.first_trouble?.resource else Resource.fresh
 
+// How many times she has picked a point, counting one that was already selected.
+pub var picks = 0
+
 // If the selected step has gone, this falls back on its stop's last step, or else the departure.
 pub live position = plan.steps.find_where(it => it.point() == @point)
   else plan.steps.find_last_where(it => it.point().stop_id == @point.stop_id)
@@ -37,6 +40,7 @@ task keep_fallback {
 pub fn select(chosen: Point, on_trace: Resource) {
   @point = chosen
   @resource = on_trace
+  @picks += 1
   show(:arithmetic)
 }
 
@@ -58,9 +62,12 @@ pub fn show(chosen: Pane) {
 pub fn toggle_drawer() { @is_drawer_up = not @is_drawer_up }
 
 pub fn move_by(count: Int) {
-  if plan.steps.get(@position + count) is some(next) { @point = next.point() }
+  next = plan.steps.get(@position + count) else return
+  @point = next.point()
+  @picks += 1
 }
 
 pub fn change_trace_by(count: Int) {
-  if Resource.all.get(Int(@resource) + count) is some(next) { @resource = next }
+  @resource = Resource.all.get(Int(@resource) + count) else return
+  @picks += 1
 }

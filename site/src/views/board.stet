@@ -11,10 +11,19 @@ import ./refill_buttons { RefillGaps }
 
 pub view Board() {
   task follow_selection {
-    restart on selection.step.point()
+    restart on selection.step.point(), selection.picks
 
     await next_draw()
     reveal_selected_point()
+  }
+
+  // The page itself moves only when she picks a point, and not when it opens or a step goes.
+  task follow_picks {
+    run while selection.picks > 0
+    restart on selection.picks
+
+    await next_draw()
+    reveal_selected_lane()
   }
 
   <section class="panel" aria-label="Today's round">
@@ -36,13 +45,27 @@ pub view Board() {
 // A long round scrolls sideways. This leaves the page itself where it is.
 fn reveal_selected_point() {
   point = page.rect("#selected-point") else return
+  dot = page.rect("#selected-point .dot") else return
   frame = page.rect("#board-scroller") else return
   board = page.rect(".board") else return
   gauge = page.rect(".gauge") else return
-  if point.x >= gauge.x + gauge.width and point.x + point.width <= frame.x + frame.width { return }
+  if point.x >= gauge.x + gauge.width and dot.x + dot.width <= frame.x + frame.width { return }
 
   centered = point.x - board.x - (frame.width + gauge.width) / 2.0
   Window.scroll("board-scroller", centered.to_int() else 0, 0)
+}
+
+// Where the inspector is a drawer, this puts the selected gauge and its trace in the middle of the
+// room above it, unless they're in sight there already.
+fn reveal_selected_lane() {
+  gauge = page.rect(".lane:has(#selected-point) .gauge") else return
+  inspector = page.rect("aside") else return
+  whole_page = page.rect("html") else return
+  is_drawer = inspector.x <= gauge.x
+  if not is_drawer or (gauge.y >= 0.0 and gauge.y + gauge.height <= inspector.y) { return }
+
+  centered = gauge.y - whole_page.y - (inspector.y - gauge.height) / 2.0
+  Window.scroll("html", 0, centered.to_int() else 0)
 }
 
 fn move_selection(event: KeyEvent) {

@@ -19,6 +19,11 @@ p, h2 { margin: 0 }
 h2 { font-size: 22px; line-height: 1.25; overflow-wrap: anywhere }
 em { color: var(--tone); font-style: normal }
 
+/* Its height changes as she drags, which mustn't push the traces under the inspector's drawer. */
+@media screen and (width < 1100px) {
+  .verdict { overflow-anchor: none }
+}
+
 @media (height < 780px) {
   .verdict { min-height: 84px; padding-block: 6px }
 }

@@ -1,0 +1,83 @@
+import test_tabs { BrowserTab, css, open_blank_tab }
+import ../helpers { card, gauges, open_sample_with }
+
+with test_tabs
+
+fn open_at_size(width: Int, height: Int) -> BrowserTab {
+  tab = open_blank_tab()
+  tab.add_touch_screen()
+  tab.resize(width, height)
+  tab.visit("/")
+  tab
+}
+
+fn scrolled(tab: BrowserTab) -> F64 { -tab.bounding_box(css("html")).y }
+
+// Whether all of the selected dot and of its gauge are on the screen, and clear of the drawer.
+fn is_in_sight(tab: BrowserTab) -> Bool {
+  drawer = tab.bounding_box(css("aside"))
+  gauge = tab.bounding_box(css(".lane:has(#selected-point) .gauge"))
+  dot = tab.bounding_box(css("#selected-point .dot"))
+  0.0 <= gauge.x
+    and gauge.x + gauge.width <= dot.x
+    and dot.x + dot.width <= drawer.width
+    and [gauge, dot].all(box => 0.0 <= box.y and box.y + box.height <= drawer.y)
+}
+
+test "the point that she picks, and its gauge, are in sight above the drawer" {
+  (width, height) = each((390, 800), (320, 568), (800, 390), (1024, 768))
+  tab = open_at_size(width, height)
+  expect scrolled(tab) == 0.0
+  tab.tap("Battery at Biscuit · Blow-dry")
+  expect tab.is_visible(css(".sum")) and gauges(tab)[2] == "4300 Wh"
+  expect is_in_sight(tab)
+}
+
+test "a point is brought into sight however she picks it" {
+  set_time_limit(120s)
+  tab = open_at_size(390, 800)
+
+  // The page opens with this one selected.
+  tab.tap("Fresh water at Moose · Rinse")
+  expect is_in_sight(tab)
+  for key in ["down", "down", "right", "up", "up"] {
+    tab.press_in(css("#selected-point"), key)
+    expect is_in_sight(tab)
+  }
+
+  ways: List<Text> = [
+    css(".segmented button", text: "Battery"),
+    "Next step",
+    "Drive not done",
+    "Previous step",
+    css(".ledger .change", text: "−500 Wh"),
+  ]
+  for way in ways {
+    tab.scroll_by(css(".ledger h2"), 0.0, 500.0)
+    expect not is_in_sight(tab)
+    tab.tap(way)
+    expect is_in_sight(tab)
+  }
+}
+
+test "the point stays where it is as she drags an assumption, though the verdict changes size" {
+  tab = open_sample_with([(:flow, 20)])
+  tab.resize(390, 800)
+
+  // From the second of these the lane just clears the drawer, and some of the verdict still shows.
+  tab.scroll_by(css("html"), 0.0, each(0.0, 130.0))
+  tab.tap("Fresh water at Biscuit · Rinse")
+  gauge = css("[data-resource=fresh] .gauge")
+  top = tab.bounding_box(gauge).y
+  for flow in ["35", "60", "120", "20"] {
+    tab.type("Sprayer flow", flow)
+    expect is_in_sight(tab) and (tab.bounding_box(gauge).y - top).abs() < 1.0
+  }
+}
+
+test "a card leaves the page where it is, and so does a point if the inspector is beside it" {
+  (width, target) = each((390, card("Juno")), (1280, css(".segmented button", text: "Battery")))
+  tab = open_at_size(width, 600)
+  tab.tap(target)
+  expect scrolled(tab) == 0.0
+}
