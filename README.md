@@ -47,8 +47,11 @@ The rules are in site/src/rules, which has no vars or views. The forecast is pro
 | Rounding never makes a dog look safe | Each time, volume and energy that a dog uses is rounded up to its last digit, and the charge on offer is rounded down. She starts with water and charge rounded down, and waste rounded up. No wash, rinse or blow-dry takes less than it would unrounded, and no charger gives more. Nor does a step take more than that rounding explains, and a battery gains all that's on offer until it's full. (usage.stet, levels.stet) | Which rate goes with each coat, size, dirtiness and resource |
 | The steps add up to the gauges | Each step's reading is the one before it plus its change. The day's steps are the departure and then every stop's steps, in order, with none missing or extra. Each stop's steps arrive and leave at the levels that its verdict goes by. A trace has one segment for each step. (steps.stet, plot.stet) | Where a trace's points go, and the equations that explain a step |
 | She's told of trouble exactly when a dog is skipped | Trouble is found for each skipped dog, and for no other stop. The banner's trouble is the first skipped dog's, and there's none only if no dog is skipped. The resource that's named really is short at that step, and it's never called just low if anything would run out. (trouble.stet) | That the earliest such step is the one that's named |
+| Removing a skipped dog changes nothing else | After it's removed, every other stop has the same verdict, and the same levels as she sets off, arrives and leaves. (forecast.stet) | The readings partway through each stop, and that its drive is dashed and marked |
 | A refill never rescues an earlier dog | Two rounds with the same rates and the same first stops have the same levels and verdicts at those stops, whatever comes later. (forecast.stet) | |
 | The count under a gap comes true | Each gap between two dogs has a count, which is how many dogs are safe once she adds that refill. Given those counts and today's, one is suggested exactly when some count is higher, and no other beats it. (refills.stet) | That the page passes in today's count, and that a button adds the refill in its own gap |
+| A refill warns of just the dogs that it costs | The dogs that are found for a gap are exactly those that are safe now and skipped with that refill, once each and in round order. (refills.stet) | That the mark, the tip, the label and the suggestion show those dogs |
+| She's asked before her assumptions are replaced | The page's command to go back to the sample assumptions runs only after a yes, or after a check that found the sample's rates. That check passes exactly when every rate has its sample value. (app.stet, rates.stet) | That it's her rates that are checked, that Cancel and Escape mean no, and that she isn't asked needlessly |
 | One dog's rinse time leaves the usual figure alone | Setting it changes that dog's rinse time, and no rate or other stop. (day.stet) The compiler checks that only a rate's slider sets a rate, and only "Start over" puts back the sample ones. (app.stet) A usual rinse, scaled for size and dirt, is always within the range of the dog's slider. (usage.stet) | That the slider passes on the right dog and time, and that a rate's slider moves only when she means it to |
 | A change to one stop leaves the others alone | The ids in a day all differ, after any change. Setting a stop's drive, details or plug-in time changes no other stop and no rate. Setting a rate changes no other rate and no stop. Adding or removing a stop keeps the rest, and reordering loses none. (day.stet) | That each control passes the right id, and where a dragged card lands |
 
@@ -57,7 +60,7 @@ Two things are checked at run time:
 - **An equation is checked each time that it's drawn.** If its answer is off by more than rounding, or is rounded the wrong way, it panics and isn't shown.
 - **A saved day is checked as it's read.** If a figure is out of range, or two stops share an id, the page says so above the verdict, and shows the sample day, or else the last day that the tab could read. The next change saves that, and keeps the unreadable text in the browser's storage as "day.unread".
 
-All that the page draws is only tested, as are saving and undo. A browser that's killed can lose its last minute of saves. The page tests read back the gauges, traces, cards, arithmetic and ledger, and compare them with figures that were worked out separately. model.tests compares every reading and verdict of generated days with a plain model, which uses none of the rules' arithmetic.
+All that the page draws is only tested, as are reading what she types, the new dog's form, scrolling, saving and undo. A browser that's killed can lose its last minute of saves. The page tests read back the gauges, traces, cards, arithmetic and ledger, and compare them with figures that were worked out separately. model.tests compares every reading and verdict of generated days with a plain model, which uses none of the rules' arithmetic.
 
 ## Stet's parts
 
