@@ -13,29 +13,52 @@ A page that tells a mobile groomer whether her fresh water, waste tank and batte
 - **Select any point** on a trace, or move along with the arrow keys. The gauges read at that point, and its arithmetic opens, down to the coat's rinse minutes and the sprayer's flow.
 - **Drag any assumption,** or type it, and watch the first dog you couldn't finish change. What you type counts once you press Enter, touch something else or leave the page. Scrolling past a slider with a finger leaves it alone.
 - **Try a refill** with the drop between two cards, which says how many dogs would then be safe. A refill stop can fill the water, empty the waste and plug in.
+- **Mark where you can't stop** by selecting a dog's card and switching on "No stop before this dog". That gap shows as closed, and neither the suggestion nor the plan uses it. The mark moves with its dog, and changes no reading or verdict.
+- **"Plan my stops"** is offered while any dog is unsafe. It works out the stops and plug-in minutes for the whole day. Looking changes nothing. "Use this plan" makes all of its changes, and one Undo takes them all back.
 - Any change can be undone until the page is reloaded, or another tab changes the day.
 - A tab that slept through another tab's changes catches up when it's shown or used, and says so. If it only finds out as you make a change, that change isn't made.
 
 The sample round and its rates are made up. Put in your own figures before you rely on it.
+
+## How the stops are planned
+
+A plan may add one refill stop in each open gap between two dogs. That stop fills the water, empties the waste, has no drive, and is plugged in for 0 to 180 whole minutes. A plan may also add whole minutes to her own refill stops, up to 180.0 at each. It changes nothing else.
+
+A dog is *within reach* if it would be safe with all of that done to the full. There's a plan only if more dogs are within reach than are safe now. Of the plans that make every dog within reach safe, she gets the one that:
+
+1. has the fewest new stops,
+2. then has its first new stop as late as it can be, then its second, and so on,
+3. then gives each stop, in round order, the fewest minutes that still let the later ones do the rest.
+
+Each line names the first dog within reach that would be unsafe without it. The plan also names the dogs out of reach, and warns of any that's safe now and wouldn't be.
+
+It has two limits:
+
+- **It assumes a tap, a drain and a socket wherever it needs them.** Mark the dogs before which there are none.
+- **It puts earlier dogs first,** even where skipping one would save two.
 
 ## What the owner has settled
 
 - **She doesn't drive to a dog that she skips.** Its own verdict and shortfall count the charge from that drive, but the round goes on from the levels that she had before it. So removing a dog that's marked "Don't start" changes no other dog's verdict, and no reading at any other stop.
 - **The stop after a skipped dog keeps the drive time that she entered.** The page knows no addresses, so it can't tell how long that drive is from the stop before. If it's shorter, she has to correct it, or the page counts charge that she won't get.
 - **A mistyped drive adds no dog.** The form stays open, and says what's wrong beside the drive until she types or drags a good figure. A new dog's drive starts at 15 minutes.
-- **A typed figure may end in a point or in zeros,** as "8." and "8.00" do. One that's finer than its unit is refused, and never rounded.
+- **A typed figure may end in a point or in zeros,** as "8." and "8.00" do. One that's finer than its unit is refused, and never rounded. In a unit with no decimals, "1,000" and "1.000" are both refused, since they could mean one or a thousand.
+- **The suggested refill** is the one that makes the most dogs safe. A tie goes to the one with the most dogs before the first unsafe dog, and then to the latest.
 - **A refill says whom it costs.** If it would make any dog that's safe now unsafe, its button has a warning mark, whether the count falls, stays or rises. Its tip, its spoken label and the suggestion name exactly those dogs, in round order. That doesn't affect which refill is suggested.
 - **"Go back to the sample assumptions" asks first,** if any of hers differs from the sample. The other two choices under "Start over" don't ask.
 - **On a phone, a point that she selects stays in sight** above the drawer, along with its gauge. The page scrolls there if it has to, even from the ledger. Selecting a card leaves the page where it is.
+- **A round that's wider than the screen opens scrolled to the dog that the gauges read.** It scrolls back to that dog if the window's width changes, as when a phone is turned.
 
 ## Where the brief was silent
 
 - **A dog that isn't safe is skipped,** so a smaller dog after it can still be safe, and its card then says "if you skip Moose". A dashed line shows what driving there and starting it would do. The ledger lists those steps, and one more that takes them all back.
 - A dog that leaves exactly the reserve is safe. Each of the three resources has its own reserve.
 - Amounts are in tenths of a litre, tenths of a minute and whole watt-hours. Use is rounded up and gain is rounded down, and the arithmetic says where. Nothing is rounded again for display.
-- A comma may be typed for the point. In a unit with no decimals, a figure such as "1,000" is refused, since it could mean one or a thousand.
+- A comma may be typed for the point.
 - A dog's own rinse time replaces the whole of coat × size × dirt, and stays until she puts it back.
-- Driving charges the battery. A new refill stop has no drive and no time plugged in until she sets them, so the suggested refill never counts on charging.
+- Driving charges the battery. A new refill stop has no drive and no time plugged in until she sets them, so the suggested refill never counts on charging. A plan does.
+- A mark closes only a gap between two dogs. A refill stop that she has put before a marked dog stays, and a plan may add minutes to it.
+- If another tab changes the day while a plan is open, the plan is worked out again for that day.
 
 ## Its rules, and how they're checked
 
