@@ -48,7 +48,8 @@ pub fn Unit.parse(self, typed: Str) -> Int? {
     return (try whole.checked_mul(10)).checked_add(try decimals[0].to_digit(10))
   }
 
-  // Zeros do change the value if "1,000" means a thousand, and there's no telling whether it does.
-  if typed.has(',') and 1 <= whole <= 999 and decimals.size == 3 { return none }
+  // Zeros do change the value if "1,000" or "1.000" means a thousand, and there's no telling
+  // whether it does.
+  if 1 <= whole <= 999 and decimals.size == 3 { return none }
   whole
 }

@@ -38,12 +38,18 @@ test "every spelling of an amount reads as that amount, and anything finer is re
 ) {
   (whole, tenths) = if unit.has_tenths { (amount / 10, "{amount % 10}") } else { (amount, "") }
   padded = "{whole}.{tenths}{"0".repeat(zero_count)}"
-  expect unit.parse(padded) == Int(amount)
+  could_be_thousands = not unit.has_tenths and 1 <= amount <= 999 and zero_count == 3
+  expect unit.parse(padded) == if could_be_thousands { none } else { some(Int(amount)) }
   expect unit.parse("{padded}{pick % 9 + 1}{each("", "0")}") is none
   if tenths is "" | "0" { expect unit.parse("{whole}.") == Int(amount) }
 }
 
-test "a comma between thousands is never taken for a point" (unit: Unit, pick: u16) {
+test "a comma or a point between thousands never starts the decimals" (unit: Unit, pick: u16) {
   if unit.has_tenths { return }
-  expect unit.parse("{pick % 999 + 1},000") is none
+  expect unit.parse("{pick % 999 + 1}{each(",", ".")}000") is none
+}
+
+test "three zeros may trail a figure that can't mean thousands" {
+  expect Unit.watt_hours.parse("1000.000") == 1000 and Unit.watt_hours.parse("0.000") == 0
+  expect Unit.litres.parse("8.000") == 80
 }

@@ -65,6 +65,14 @@ test "a trailing point or zeros are accepted, but a finer figure changes nothing
   expect tab.value("{rate.label}, typed") == shown
 }
 
+test "a thousand that's typed with a comma or a point doesn't set the battery reserve to 1 Wh" {
+  tab = open_assumptions()
+  tab.type("Battery reserve, typed", each("1,000", "1.000"))
+  tab.press("enter")
+  expect tab.has_text(css(".toast"), "Battery reserve has to be a whole number")
+  expect tab.value("Battery reserve, typed") == "500" and tab.is_disabled("Undo")
+}
+
 test "a figure that can't be used is put back, with the reason" {
   tab = open_assumptions()
   tab.type("Sprayer flow, typed", each("", "fast", "0", "12.1", "3.55"))
