@@ -3,7 +3,7 @@ import ./day { Day }
 import ./forecast { count_safe, forecast, forecast_with_refill }
 import ./visits { Visit }
 
-// `clear_run` is how many stops would come before the first dog that's skipped. `lost` has the
+// `clear_run` is how many dogs would come before the first one that's skipped. `lost` has the
 // positions, in today's round, of the dogs that the refill would cost their turn.
 pub data Trial { key position: Size, safe_dogs: Size, clear_run: Size, lost: List<Size> = [] }
 
@@ -57,8 +57,9 @@ pub fn trials(day: Day) -> List<Trial> {
 
   claim every trial in result {
     if day.with_refill(trial.position) returns changed and forecast(changed) returns visits {
+      first_unsafe = visits.find_where(made => made.is_skipped) else visits.size
       trial.safe_dogs == visits.count(made => made.stop.purpose is :dog(_) and not made.is_skipped)
-        and trial.clear_run == (visits.find_where(made => made.is_skipped) else visits.size)
+        and trial.clear_run == visits[..first_unsafe].count(made => made.stop.purpose is :dog(_))
     }
   }
 
@@ -75,7 +76,8 @@ pub fn trials(day: Day) -> List<Trial> {
   for position in 1..day.stops.size {
     if not day.stops[position - 1].is_dog() or not day.stops[position].is_dog() { continue }
     visits = forecast_with_refill(day, position)
-    clear_run = visits.find_where(visit => visit.is_skipped) else visits.size
+    first_skipped = visits.find_where(visit => visit.is_skipped) else visits.size
+    clear_run = visits[..first_skipped].count(visit => visit.stop.is_dog())
     lost = find_losers(without, visits, position)
     tried.push(Trial { position, safe_dogs: count_safe(visits), clear_run, lost })
   }
@@ -99,9 +101,9 @@ spec fn beats(one: Trial, other: Trial) -> Bool {
   one.position > other.position
 }
 
-// The trial that makes the most dogs safe, if any beats `safe_now`. A tie goes to the one that puts
-// off trouble for longest, and then to the later one, which leaves more water for the end of the
-// day.
+// The trial that makes the most dogs safe, if any beats `safe_now`. A tie goes to the one with the
+// most dogs before the first unsafe dog, and then to the later one, which leaves more water for the
+// end of the day.
 pub fn best(tried: [Trial], safe_now: Size) -> Trial? {
   claim (result is none) == every trial in tried { trial.safe_dogs <= safe_now }
   claim if result is some(chosen) { tried.has(chosen) and chosen.safe_dogs > safe_now }

@@ -46,6 +46,11 @@ test "no refill is suggested when water isn't what she lacks" {
   expect tab.count(css(".gap")) == 5 and tab.count(css(".suggestion")) == 0
 }
 
+test "of refills that are as good, the latest is suggested" {
+  tab = open_sample_with([(:battery, 3900)])
+  expect tab.texts(css(".suggestion")) == ["Refill before Willow makes 5 of 6 dogs safe"]
+}
+
 test "a double click adds one refill" {
   // At this flow the round needs two refills, so a second suggestion takes the place of the first.
   tab = open_sample_with([(:flow, 45), (:battery, 8000)])
