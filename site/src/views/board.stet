@@ -9,12 +9,24 @@ import ./cards { Cards }
 import ./lane { Lane }
 import ./refill_buttons { RefillGaps }
 
+const selected_card = ".stop[aria-current=true]"
+
 pub view Board() {
   task follow_selection {
     restart on selection.step.point(), selection.picks
 
     await next_draw()
-    reveal_selected_point()
+    scroll_round_to("#selected-point", "#selected-point .dot")
+  }
+
+  // The round opens at the selected stop, and goes back to it if the window's width changes.
+  task follow_width {
+    loop {
+      await next_draw()
+      scroll_round_to(selected_card, selected_card)
+      (width, _) = Window.size()
+      while Window.size().0 == width { await Window.wait_for(["resize"]) }
+    }
   }
 
   // The page itself moves only when she picks a point, and not when it opens or a step goes.
@@ -42,16 +54,18 @@ pub view Board() {
   </section>
 }
 
-// A long round scrolls sideways. This leaves the page itself where it is.
-fn reveal_selected_point() {
-  point = page.rect("#selected-point") else return
-  dot = page.rect("#selected-point .dot") else return
+// A long round scrolls sideways, unless it already shows all from the left edge of `first` to the
+// right edge of `last`. This leaves the page itself where it is.
+fn scroll_round_to(first: Str, last: Str) {
+  left = page.rect(first) else return
+  right = page.rect(last) else return
   frame = page.rect("#board-scroller") else return
   board = page.rect(".board") else return
   gauge = page.rect(".gauge") else return
-  if point.x >= gauge.x + gauge.width and dot.x + dot.width <= frame.x + frame.width { return }
+  if left.x >= gauge.x + gauge.width and right.x + right.width <= frame.x + frame.width { return }
 
-  centered = point.x - board.x - (frame.width + gauge.width) / 2.0
+  middle = (left.x + right.x + right.width) / 2.0
+  centered = middle - board.x - (frame.width + gauge.width) / 2.0
   Window.scroll("board-scroller", centered.to_int() else 0, 0)
 }
 

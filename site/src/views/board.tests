@@ -1,5 +1,5 @@
 import test_tabs { BrowserTab, css, open_blank_tab }
-import ../helpers { card, gauges, open_sample_with }
+import ../helpers { card, gauges, names, open_sample_with }
 
 with test_tabs
 
@@ -80,4 +80,29 @@ test "a card leaves the page where it is, and so does a point if the inspector i
   tab = open_at_size(width, 600)
   tab.tap(target)
   expect scrolled(tab) == 0.0
+}
+
+// Whether all of this dog's card is on the screen, and clear of the gauges.
+fn is_card_in_sight(tab: BrowserTab, name: Str) -> Bool {
+  position = names(tab).find(name) else return false
+  box = tab.bounding_box(css(".cards li:nth-child({position + 1}) .stop"))
+  corner = tab.bounding_box(css(".corner"))
+  frame = tab.bounding_box(css("#board-scroller"))
+  corner.x + corner.width <= box.x and box.x + box.width <= frame.x + frame.width
+}
+
+test "a phone opens with the round scrolled sideways to the dog that the gauges read" {
+  // At the last of these, the selected point would show without scrolling, but not all of the card.
+  tab = open_at_size(each(320, 390, 510), 800)
+  expect tab.has_text(css(".moment"), "Moose") and is_card_in_sight(tab, "Moose")
+  expect scrolled(tab) == 0.0
+}
+
+test "the round scrolls to that dog when the window narrows, but not when only its height changes" {
+  tab = open_at_size(800, 390)
+  tab.resize(390, 800)
+  expect is_card_in_sight(tab, "Moose")
+  tab.scroll_by(css("#board-scroller"), -500.0, 0.0)
+  tab.resize(390, 700)
+  expect is_card_in_sight(tab, "Biscuit")
 }
