@@ -3,6 +3,7 @@
 /* The cards are all one width, with no gaps, so that each lines up with its steps. */
 .cards :global(ul) { display: grid; grid-auto-columns: minmax(0, 1fr); grid-auto-flow: column; gap: 0; margin: 0 }
 .cards :global(li) { position: relative; align-items: stretch; padding: 0 3px; border: 0; background: none }
+.cards :global(li:only-child) { justify-self: center; width: min(100%, 160px) }
 .cards :global(li > button:not(.stop)) { position: absolute; top: 0; left: 0; z-index: 1; scale: 0.8 }
 
 .stop {

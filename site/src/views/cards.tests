@@ -1,5 +1,6 @@
 import test_tabs { css, open_tab }
-import ../helpers { card, gauges, headline, names, open_sample_with }
+import ../helpers { card, gauges, headline, names, open_day, open_sample_with }
+import ../rules/day { sample_day }
 
 with test_tabs
 
@@ -51,4 +52,15 @@ test "running out is red, and needing the reserve is amber" {
   tab = open_tab("/")
   expect tab.texts(css(".stop[data-tone=short] strong")) == ["Moose"]
   expect tab.texts(css(".stop[data-tone=tight] strong")) == ["Willow"]
+}
+
+test "a lone dog's card is card-sized, over the middle of its traces" {
+  var day = sample_day()
+  for id in 2..=6 { day.remove(id) }
+  tab = open_day(day)
+  tab.resize(each(390, 1280), 800)
+  (box, trace) =
+    (tab.bounding_box(css(".stop")), tab.bounding_box(css("[data-resource=fresh] .trace")))
+  expect 100.0 <= box.width <= 160.0
+  expect (box.x + box.width / 2.0 - (trace.x + trace.width / 2.0)).abs() < 1.0
 }
