@@ -34,6 +34,7 @@ test "no control changes a day that she hasn't seen, and each one shows her that
     ["Remove Biscuit"],
     ["Biscuit's rinse time"],
     ["Drive here"],
+    ["No stop before this dog"],
     ["Fresh water reserve"],
     ["Try a refill before Olive"],
     ["Add a dog", "Add to the round"],

@@ -22,6 +22,17 @@ pub fn Day.position_of(self, id: Int) -> Size? {
   @stops.find_where(stop => stop.id == id)
 }
 
+// What comes just before a stop. There's a gap only between two dogs, and her mark closes it.
+pub type Gap = open | closed
+
+pub fn Day.gap_before(self, position: Size) -> Gap? {
+  require position < @stops.size
+
+  if position == 0 or not @stops[position - 1].is_dog() { return none }
+  :dog(dog) = @stops[position].purpose else return none
+  if dog.no_stop_before { Gap.closed } else { Gap.open }
+}
+
 // This doesn't count on from the largest id, since a saved one could be the largest Int.
 fn Day.unused_id(self) -> Int {
   claim every stop in @stops { stop.id != result }

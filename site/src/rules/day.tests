@@ -14,6 +14,13 @@ test "a saved day reads back" {
   expect json.try_decode<Day>(json.encode(day)) == day
 }
 
+test "a day that was saved before there were marks loads unmarked" {
+  saved = `{"rates":{"chosen":[["flow",42]]},"stops":[{"id":1,"drive":100,"purpose":{"dog":`
+    + `{"name":"Fern","size":"medium","coat":"curly","dirt":"tidy"}}}]}`
+  expect json.try_decode<Day>(saved)?.stops.map(stop => stop.purpose)
+    == [:dog(Dog { name: "Fern", size: :medium, coat: :curly, dirt: :tidy, no_stop_before: false })]
+}
+
 test "a saved rate that's out of range isn't loaded" {
   var day = sample_day()
   day.set_rate(:flow, 42)

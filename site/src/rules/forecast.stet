@@ -1,6 +1,7 @@
 // Follows the van through the whole round.
 import ./day { Day }
 import ./levels { at_departure }
+import ./stops { Dog, Stop }
 import ./visits {
   Visit, fits_the_van, has_true_verdict, is_accounted_for, is_safe, keeps_reserve, visit,
 }
@@ -104,6 +105,26 @@ pub fn forecast_without(day: Day, position: Size) -> List<Visit> {
   rest.remove(day.stops[position].id)
   proof a_skipped_dog_leaves_no_mark(day, rest, position, rest.stops.size)
   forecast(rest)
+}
+
+spec fn is_same_but_for_a_mark(one: Stop, other: Stop) -> Bool {
+  one == other
+    or (one.purpose is :dog(dog)
+      and other
+        == Stop { ..one, purpose: :dog(Dog { ..dog, no_stop_before: not dog.no_stop_before }) })
+}
+
+// Marking dogs "No stop before this dog", or unmarking them, changes no level or verdict at the
+// first `count` stops, which may be all of them.
+pub proof fn marks_change_no_visit(one: Day, other: Day, count: Size) {
+  require identical(one.rates, other.rates)
+  require count <= one.stops.size and one.stops.size == other.stops.size
+  require every i, stop in one.stops { is_same_but_for_a_mark(stop, other.stops[i]) }
+  claim if forecast(one) returns these and forecast(other) returns those {
+    every i in 0..count { those[i] == Visit { ..these[i], stop: other.stops[i] } }
+  }
+
+  if count > 0 { marks_change_no_visit(one, other, count - 1) }
 }
 
 // The forecast if a refill stop were added at `position`.

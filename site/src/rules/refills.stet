@@ -1,4 +1,4 @@
-// Tries a refill stop in each gap between two dogs.
+// Tries a refill stop in each open gap between two dogs.
 import ./day { Day }
 import ./forecast { count_safe, forecast, forecast_with_refill }
 import ./visits { Visit }
@@ -7,10 +7,11 @@ import ./visits { Visit }
 // positions, in today's round, of the dogs that the refill would cost their turn.
 pub data Trial { key position: Size, safe_dogs: Size, clear_run: Size, lost: List<Size> = [] }
 
-spec fn is_between_dogs(day: Day, position: Int) -> Bool {
+pub spec fn is_open_gap(day: Day, position: Int) -> Bool {
   1 <= position < day.stops.size
     and day.stops[position - 1].purpose is :dog(_)
-    and day.stops[position].purpose is :dog(_)
+    and day.stops[position].purpose is :dog(dog)
+    and not dog.no_stop_before
 }
 
 // Whether `lost` has just the dogs that are safe `now` and skipped `then`, once each and in order.
@@ -45,10 +46,10 @@ fn find_losers(now: [Visit], then: [Visit], position: Size) -> List<Size> {
 }
 
 pub fn trials(day: Day) -> List<Trial> {
-  // There's one for each gap between two dogs, in order.
-  claim every trial in result { is_between_dogs(day, trial.position) }
+  // There's one for each open gap between two dogs, in order.
+  claim every trial in result { is_open_gap(day, trial.position) }
   claim every gap in 0..day.stops.size {
-    if is_between_dogs(day, gap) {
+    if is_open_gap(day, gap) {
       any trial in result { trial.position == gap }
     }
   }
@@ -74,7 +75,7 @@ pub fn trials(day: Day) -> List<Trial> {
   without = forecast(day)
   var tried = List<Trial>()
   for position in 1..day.stops.size {
-    if not day.stops[position - 1].is_dog() or not day.stops[position].is_dog() { continue }
+    if day.gap_before(position) != :open { continue }
     visits = forecast_with_refill(day, position)
     first_skipped = visits.find_where(visit => visit.is_skipped) else visits.size
     clear_run = visits[..first_skipped].count(visit => visit.stop.is_dog())

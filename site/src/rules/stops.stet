@@ -30,7 +30,15 @@ pub type RinseTime = Int where 1 <= it <= longest_rinse
 pub type Wait = Int where 0 <= it <= longest_wait
 
 // `own_rinse` is a rinse time for this dog alone, which replaces the one from her usual figures.
-pub data Dog { name: Text, size: DogSize, coat: Coat, dirt: Dirt, own_rinse: RinseTime? = none }
+// `no_stop_before` is her mark that there's nowhere to refill on the way to this dog.
+pub data Dog {
+  name: Text,
+  size: DogSize,
+  coat: Coat,
+  dirt: Dirt,
+  own_rinse: RinseTime? = none,
+  no_stop_before: Bool = false,
+}
 
 pub data Refill { fills_fresh: Bool = true, empties_waste: Bool = true, plugged_in: Wait = 0 }
 

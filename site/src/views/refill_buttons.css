@@ -1,7 +1,7 @@
 .caption { padding-left: 14px; color: var(--fresh); font-size: 12px; line-height: 24px }
 .gaps { position: relative; height: 32px; margin: 0 var(--inset) }
 
-.gap {
+.gap, .closed {
   position: absolute;
   gap: 3px;
   height: 24px;
@@ -16,8 +16,11 @@
   translate: -50%;
 }
 
+.closed { display: flex; align-items: center; border: 1px solid var(--rule); color: var(--quiet); white-space: nowrap }
+
 /* This points up at the gap between the two cards. */
-.gap::before { content: ""; position: absolute; bottom: 100%; left: 50%; height: 12px; border-left: 1px solid #45c8ff80 }
+:is(.gap, .closed)::before { content: ""; position: absolute; bottom: 100%; left: 50%; height: 12px; border-left: 1px solid #45c8ff80 }
+.closed::before { border-color: var(--rule) }
 .gap:hover, .gap.best { border-style: solid; background: var(--fresh); color: var(--night); font-weight: 700 }
 .gap.costly { border-color: var(--tight); color: var(--tight) }
 .gap.costly:is(:hover, .best) { background: var(--tight); color: var(--night) }

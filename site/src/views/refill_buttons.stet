@@ -5,7 +5,8 @@ import ../rules/refills { Trial }
 import ../selection
 import ./wording { in_a_sentence }
 
-// A button under each gap between two dogs, which says how many would be safe with a refill there.
+// A button under each open gap between two dogs, which says how many would be safe with a refill
+// there, and a sign under each closed one.
 pub view RefillGaps() {
   <div class="caption board-side">
     if not plan.refill_trials.is_empty() { "Try a refill" }
@@ -17,7 +18,7 @@ pub view RefillGaps() {
         class="gap"
         class.best={trial == plan.best_refill}
         class.costly={not trial.lost.is_empty()}
-        style.left="{100.0 * F64(trial.position) / F64(plan.today.stops.size)}%"
+        style.left="{across(trial.position)}%"
         aria-label="Try a refill before {next_dog(trial)}{caveat}"
         data-tip="A refill here makes {outcome(trial)}{caveat}"
         on.click={try_refill(trial, event)}
@@ -27,8 +28,22 @@ pub view RefillGaps() {
         if not trial.lost.is_empty() { <WarningMark/> }
       </button>
     }
+    for position, stop in plan.today.stops {
+      if plan.today.gap_before(position) != :closed { continue }
+      <span
+        class="closed"
+        role="img"
+        style.left="{across(position)}%"
+        aria-label="No stop before {stop.name()}"
+      >
+        <Icon name={icons.droplet_off}/>
+        "No stop"
+      </span>
+    }
   </div>
 }
+
+fn across(position: Size) -> F64 { 100.0 * F64(position) / F64(plan.today.stops.size) }
 
 pub view Suggestion() {
   trial = plan.best_refill else return

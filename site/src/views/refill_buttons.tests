@@ -110,3 +110,43 @@ test "the suggestion says whom it costs, though it makes more dogs safe" {
   tab.click(css(".suggestion"))
   expect tab.texts(safe_dogs) == ["Biscuit", "Juno", "Pickle", "Moose"]
 }
+
+const mark = "No stop before this dog"
+
+test "a mark closes its gap and moves the suggestion, and changes no reading or verdict" {
+  tab = open_tab("/")
+  (cards, ledger) = (tab.texts(css(".stop")), tab.texts(css(".ledger td")))
+  for step in [card("Moose"), mark] { tab.click(step) }
+  expect tab.texts(css(".score strong")) == ["4/6"]
+  expect tab.texts(css(".stop")) == cards and tab.texts(css(".ledger td")) == ledger
+  expect tab.name_of(css(".closed")) == "No stop before Moose"
+  expect tab.count(css(".gap")) == 4 and not tab.is_visible("Try a refill before Moose")
+  expect tab.texts(css(".suggestion")) == ["Refill before Pickle makes 5 of 6 dogs safe"]
+
+  tab.click(each(mark, "Undo"))
+  expect tab.count(css(".closed")) == 0 and not tab.is_checked(mark)
+  expect tab.is_visible("Try a refill before Moose")
+}
+
+test "a mark outlasts a reload, and moves with its dog" {
+  tab = open_tab("/")
+  for step in [card("Moose"), mark] { tab.click(step) }
+  tab.reload()
+  tab.drag(card("Moose"), card("Olive"))
+  expect names(tab)[3..5] == ["Olive", "Moose"]
+  expect tab.name_of(css(".closed")) == "No stop before Moose"
+  (sign, moose) =
+    (tab.bounding_box(css(".closed")), tab.bounding_box(css(".cards li:nth-child(5)")))
+  expect (sign.x + sign.width / 2.0 - moose.x).abs() < 1.0
+}
+
+test "a mark removes no refill, and closes nothing where there's no gap between two dogs" {
+  tab = open_tab("/")
+  for step in ["Try a refill before Moose", card("Moose"), mark, card("Biscuit"), mark] {
+    tab.click(step)
+  }
+
+  expect names(tab)[3] == "Refill stop" and tab.count(css(".closed")) == 0
+  for step in [card("Refill stop"), "Remove Refill stop"] { tab.click(step) }
+  expect tab.name_of(css(".closed")) == "No stop before Moose"
+}

@@ -40,7 +40,19 @@ view DogDetails(visit: Visit, dog: Dog) {
     <Remove visit={visit}/>
   </header>
   <Traits dog={dog} on.choose={plan.set_purpose(@stop.id, :dog(value))}/>
-  <div class="block"><RinseSlider stop={@stop}/><DriveSlider stop={@stop}/></div>
+  <div class="block">
+    <RinseSlider stop={@stop}/>
+    <DriveSlider stop={@stop}/>
+    <label>
+      <input
+        type="checkbox"
+        role="switch"
+        checked={dog.no_stop_before}
+        on.change={plan.set_purpose(@stop.id, :dog(Dog { ..dog, no_stop_before: checked }))}
+      />
+      "No stop before this dog"
+    </label>
+  </div>
   <p class="note">"{dog.name} is safe to start when none of these three is below zero."</p>
   for resource in Resource.all {
     <Sum equation={margin(plan.today.rates, visit.arriving, dog, resource)} resource={resource}/>
