@@ -6,7 +6,7 @@ import ./stops { Dog, Refill, Wait, longest_rinse }
 import ./units { is_rounded_down, is_rounded_up }
 
 const tenths_in_a_litre = 10
-const tenths_in_a_minute = 10
+pub const tenths_in_a_minute = 10
 const tenths_in_an_hour = 600
 
 fn spray_time(rates: Rates, dog: Dog, usual: Rate) -> Size {
