@@ -6,6 +6,7 @@ import extra/undo { History }
 import widgets/toasts
 import ./rules/day { Day, sample_day }
 import ./rules/forecast { count_safe, forecast }
+import ./rules/planner { Plan }
 import ./rules/rates { Amount, Rate }
 import ./rules/refills
 import ./rules/steps { all_steps }
@@ -59,6 +60,9 @@ pub fn add_refill(position: Size) -> Int? {
   if not change(it => { _ = it.add_refill(position) }) { return none }
   @today.stops[position].id
 }
+
+// Returns false if this tab was behind.
+pub fn use_plan(chosen: Plan) -> Bool { change(it => chosen.carry_out(edit it)) }
 
 pub fn clear_round() { change(it => it.clear_round()) }
 
@@ -117,7 +121,7 @@ task catch_up_when_shown {
 
 // A tab that's asleep misses other tabs' saves. This shows the saved day, and returns whether the
 // tab was behind. If it was, the control that she has just used was about some other day.
-fn catch_up() -> Bool {
+pub fn catch_up() -> Bool {
   shown = copy @today
   @store.read_again()
   if @today == shown { return false }

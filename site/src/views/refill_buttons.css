@@ -31,7 +31,7 @@
   gap: 10px;
   max-width: 250px;
   height: auto;
-  padding: 9px 14px;
+  padding: 4px 14px;
   border: 1px solid var(--fresh);
   background: #45c8ff1a;
   color: var(--fresh);
@@ -46,5 +46,5 @@
 
 @media (width < 640px) {
   .caption { padding-left: 8px }
-  .suggestion { flex: 1; justify-content: start; max-width: 100% }
+  .suggestion { justify-content: start; max-width: 100% }
 }

@@ -3,7 +3,7 @@ import icons { Icon }
 import ../plan
 import ../rules/refills { Trial }
 import ../selection
-import ./wording { in_a_sentence }
+import ./wording { describe_loss }
 
 // A button under each open gap between two dogs, which says how many would be safe with a refill
 // there, and a sign under each closed one.
@@ -65,7 +65,7 @@ fn outcome(trial: Trial) -> Text { "{trial.safe_dogs} of {plan.dog_count} dogs s
 
 fn warning(trial: Trial) -> Text? {
   if trial.lost.is_empty() { return none }
-  "{in_a_sentence(trial.lost.map(at => plan.today.stops[at].name()))} would no longer be safe"
+  describe_loss(trial.lost.map(at => plan.today.stops[at].name()))
 }
 
 fn try_refill(trial: Trial, click: PointerEvent) {

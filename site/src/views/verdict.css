@@ -19,6 +19,12 @@ p, h2 { margin: 0 }
 h2 { font-size: 22px; line-height: 1.25; overflow-wrap: anywhere }
 em { color: var(--tone); font-style: normal }
 
+.remedies { display: flex; flex: none; flex-direction: column; gap: 4px }
+
+@media (pointer: fine) {
+  .remedies > :global(button) { min-height: 26px }
+}
+
 /* Its height changes as she drags, which mustn't push the traces under the inspector's drawer. */
 @media screen and (width < 1100px) {
   .verdict { overflow-anchor: none }
@@ -32,5 +38,6 @@ em { color: var(--tone); font-style: normal }
   .verdict { flex-wrap: wrap; gap: 10px; padding: 12px }
   .score { display: none }
   .words { flex-basis: 100% }
+  .remedies { flex: 1; min-width: 0; gap: 6px }
   h2 { font-size: 18px }
 }

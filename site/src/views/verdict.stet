@@ -3,12 +3,14 @@ import ../plan
 import ../rules/trouble { checks }
 import ../rules/units { Unit }
 import ./refill_buttons { Suggestion }
+import ./stop_plan { PlanMyStops }
 import ./wording { Tone, describe_shortfall, describe_trouble, tone_of }
 
 pub view Verdict() {
   live tone = if plan.dog_count == 0 { Tone.neutral } else { tone_of(plan.first_trouble) }
 
-  <section class="verdict panel" data-tone={@tone} aria-label="Verdict">
+  // The tabindex keeps the focus here when a plan is used, and its button goes.
+  <section class="verdict panel" data-tone={@tone} aria-label="Verdict" tabindex="-1">
     <p class="score">
       <strong class="figure">"{plan.safe_count}/{plan.dog_count}"</strong>
       <span class="eyebrow">"dogs safe"</span>
@@ -28,7 +30,7 @@ pub view Verdict() {
         <AllSafe/>
       }
     </div>
-    <Suggestion/>
+    if plan.first_skipped is not none { <div class="remedies"><Suggestion/><PlanMyStops/></div> }
   </section>
 }
 

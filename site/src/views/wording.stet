@@ -43,6 +43,8 @@ pub fn describe_shortfall(checks: [Check]) -> Text {
   "To finish and keep your reserve, you need {in_a_sentence(missing)}."
 }
 
+pub fn describe_loss(names: [Text]) -> Text { "{in_a_sentence(names)} would no longer be safe" }
+
 pub fn in_a_sentence(items: [Text]) -> Text {
   if items.size < 2 { return items.join("") }
   last = items.size - 1
