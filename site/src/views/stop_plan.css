@@ -15,4 +15,15 @@ li { display: flex; align-items: center; gap: 10px; padding: 8px 12px; border-ra
 li :global(svg) { color: var(--fresh) }
 li .figure { margin-left: auto; color: var(--battery); font-weight: 700 }
 
-footer { display: flex; flex-wrap: wrap; justify-content: end; gap: 8px }
+/* The buttons stay in sight while a long plan scrolls. The offsets cover the dialog's padding. */
+footer {
+  position: sticky;
+  bottom: -24px;
+  display: flex;
+  flex-wrap: wrap;
+  justify-content: end;
+  gap: 8px;
+  margin: -12px 0 -12px;
+  padding-block: 12px;
+  background: var(--panel);
+}

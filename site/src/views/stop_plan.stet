@@ -22,9 +22,7 @@ pub view PlanMyStops() {
 view PlanDialog(on.close) {
   live found = plan_stops(plan.today)
 
-  fn use_plan(click: PointerEvent) {
-    // This button may have opened under the second half of a double click.
-    if click.click_count > 1 { return }
+  fn use_plan() {
     if @found is some(chosen) and plan.use_plan(chosen) { on.close() }
   }
 
@@ -44,7 +42,7 @@ view PlanDialog(on.close) {
       <footer>
         <button class="ghost" on.click={on.close()}>"Close"</button>
         if @found is not none {
-          <button class="primary" on.click={use_plan(event)}>"Use this plan"</button>
+          <button class="primary" on.click={use_plan()}>"Use this plan"</button>
         }
       </footer>
     </div>

@@ -1,7 +1,9 @@
+import json
 import test_tabs { BrowserTab, css, open_tab }
 import ../helpers { card, headline, names, open_day, open_sample_with }
 import ../rules/day { sample_day }
 import ../rules/helpers as days { repeated, sample_with }
+import ../rules/rates { Amount, Rate }
 
 with test_tabs
 
@@ -154,4 +156,77 @@ test "thirty dogs get their plan, and those that share a name are numbered" {
   expect summary(tab) == "This makes 30 of 30 dogs safe, and adds 475 minutes plugged in."
   tab.click("Use this plan")
   expect score(tab) == "30/30" and reason(tab).ends_with(" 516 Wh in the battery.")
+}
+
+test "a plan can be read, left, used and undone by keyboard" {
+  tab = open_tab("/")
+  tab.press_in("Plan my stops", "enter")
+  expect tab.is_focused(css("dialog h2"))
+  tab.press("escape")
+  expect tab.count(css("dialog")) == 0 and tab.is_focused("Plan my stops")
+
+  for key in ["enter", "tab", "tab", "enter"] { tab.press(key) }
+  expect score(tab) == "6/6" and tab.is_focused(css(".verdict"))
+  tab.press("ctrl+z")
+  expect score(tab) == "4/6" and tab.count(css("dialog")) == 0
+}
+
+test "on a phone, a long plan opens at its top, with its buttons on the screen" {
+  set_time_limit(120s)
+  tab = open_day(repeated(sample_day(), 5))
+  tab.resize(320, 568)
+  tab.tap("Plan my stops")
+  expect not tab.overflows_horizontally(css("dialog"))
+  for target in [css("dialog h2"), "Close", "Use this plan"] {
+    box = tab.bounding_box(target)
+    expect box.x >= 0.0
+      and box.x + box.width <= 320.0
+      and box.y >= 0.0
+      and box.y + box.height <= 568.0
+  }
+
+  tab.tap("Use this plan")
+  expect headline(tab) == "You can finish every dog and keep your reserve"
+}
+
+test "a double click that opens a plan doesn't use it" {
+  tab = open_tab("/")
+  tab.resize(390, 800)
+  tab.double_click("Plan my stops")
+  expect lines(tab).size == 1 and names(tab).size == 6
+}
+
+const with_a_smaller_battery: List<Text> = ["New stop before Moose needed for Moose 23 min"]
+
+fn save_elsewhere(tab: BrowserTab, rate: Rate, amount: Amount, is_heard: Bool = true) {
+  tab.store(:local, "day", json.encode(sample_with([(rate, amount)])), is_heard: is_heard)
+}
+
+test "an open plan follows another tab's change, and goes if every dog is then safe" {
+  tab = open_tab("/")
+  tab.click("Plan my stops")
+  save_elsewhere(tab, :battery, 3900)
+  expect lines(tab) == with_a_smaller_battery
+  save_elsewhere(tab, :flow, 20)
+  expect tab.count(css("dialog")) == 0
+  save_elsewhere(tab, :flow, 35)
+  expect tab.count(css("dialog")) == 0 and tab.is_visible("Plan my stops")
+}
+
+test "a tab that slept through a change plans for the day that's saved" {
+  tab = open_tab("/")
+  save_elsewhere(tab, :battery, 3900, is_heard: false)
+  expect open_plan(tab) == with_a_smaller_battery and tab.has_text(css(".toast"), "another tab")
+}
+
+test "a plan isn't used if the day turns out to have changed, and the new plan is shown" {
+  tab = open_tab("/")
+  tab.click("Plan my stops")
+  save_elsewhere(tab, :battery, 3900, is_heard: false)
+  saved = tab.stored(:local, "day")
+  tab.click("Use this plan")
+  expect tab.stored(:local, "day") == saved and tab.has_text(css(".toast"), "another tab")
+  expect lines(tab) == with_a_smaller_battery
+  tab.click("Use this plan")
+  expect score(tab) == "6/6"
 }
