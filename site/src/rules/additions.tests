@@ -1,5 +1,4 @@
 import ./day { sample_day }
-import ./forecast { forecast }
 import ./helpers { varied_day }
 import ./rates { Rate }
 import ./stops { Dog, Wait }

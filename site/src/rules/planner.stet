@@ -1,8 +1,12 @@
 // A plan of her stops for the whole day, and what she's told about it.
-import ./additions { Addition, all_to_the_full, day_with, skipped_with }
+import ./additions {
+  Addition, are_allowed, day_with, forecast_agrees, has_just, moved, skipped_with, skips,
+}
 import ./day { Day }
 import ./forecast { count_safe, forecast }
-import ./search { best_additions }
+import ./reach { find_unreached, is_out_of_reach, saves_no_others, tells_the_reach, would_do }
+import ./search { best_additions, is_best }
+import ./visits { Visit }
 
 // A stop that a plan adds or lengthens, and the dog that it's needed for.
 pub data Line { key position: Size, addition: Addition, needed_for: Size }
@@ -11,34 +15,68 @@ pub data Line { key position: Size, addition: Addition, needed_for: Size }
 // `lost` has the dogs that are safe now and wouldn't be.
 pub data Plan { before: Day, after: Day, lines: List<Line>, safe_dogs: Size, lost: List<Size> }
 
+spec fn is_ascending(positions: [Size]) -> Bool {
+  every i in 1..positions.size { positions[i - 1] < positions[i] }
+}
+
 // The positions of the dogs that would be skipped even with all that a plan may do.
 pub fn out_of_reach(day: Day) -> List<Size> {
+  claim is_ascending(result) and every position in result { position < day.stops.size }
+  claim every position in 0..day.stops.size {
+    result.has(position) == is_out_of_reach(day, position)
+  }
+
   var positions = List<Size>()
-  for position, is_skipped in skipped_with(day, all_to_the_full(day)) {
-    if is_skipped { positions.push(position) }
+  for position, is_unreached in find_unreached(day) {
+    if is_unreached { positions.push(position) }
   }
 
   positions
 }
 
-// The first dog within reach that would be skipped without the addition at `position`.
-fn needed_for(day: Day, additions: [Addition], position: Size, unreached: [Size]) -> Size {
-  var without: List<Addition> = additions
-  without[position] = Addition {}
+// Whether `dog` is the first within reach that would be skipped without the addition at `position`.
+spec fn is_needed_for(day: Day, additions: [Addition], position: Int, dog: Int) -> Bool {
+  require are_allowed(day, additions) and 0 <= position < additions.size
+
+  without = additions[..position] + [Addition {}] + additions[position + 1..]
+  0 <= dog < additions.size and every at in 0..=dog {
+    (skips(day, without, at) and not is_out_of_reach(day, at)) == (at == dog)
+  }
+}
+
+fn needed_for(day: Day, additions: [Addition], position: Size, unreached: [Bool]) -> Size {
+  proved require would_do(day, additions)
+    and position < additions.size
+    and tells_the_reach(day, unreached)
+  claim is_needed_for(day, additions, position, result)
+
+  without = additions[..position] + [Addition {}] + additions[position + 1..]
   for at, is_skipped in skipped_with(day, without) {
-    if is_skipped and not unreached.has(at) { return at }
+    if is_skipped and not unreached[at] { return at }
   }
 
   panic("a plan has a line that no dog needs")
 }
 
-// There's a plan only if more dogs are within reach than are safe now.
-pub fn plan_stops(day: Day) -> Plan? {
-  now = forecast(day)
-  unreached = out_of_reach(day)
-  if unreached.size >= now.count(made => made.is_skipped) { return none }
+// Whether there's a line for each addition that does anything, in round order, and no other line.
+spec fn are_listed(day: Day, additions: [Addition], lines: [Line]) -> Bool {
+  are_allowed(day, additions)
+    and (every i in 1..lines.size { lines[i - 1].position < lines[i].position })
+    and (every line in lines {
+      line.position < additions.size
+        and line.addition == additions[line.position]
+        and line.addition != Addition {}
+        and is_needed_for(day, additions, line.position, line.needed_for)
+    })
+    and every position, addition in additions {
+      addition == Addition {} or any line in lines { line.position == position }
+    }
+}
 
-  additions = best_additions(day)
+fn lines_of(day: Day, additions: [Addition], unreached: [Bool]) -> List<Line> {
+  proved require would_do(day, additions) and tells_the_reach(day, unreached)
+  claim are_listed(day, additions, result)
+
   var lines = List<Line>()
   for position, addition in additions {
     if addition == Addition {} { continue }
@@ -49,9 +87,65 @@ pub fn plan_stops(day: Day) -> Plan? {
     })
   }
 
+  lines
+}
+
+fn find_lost(day: Day, now: [Visit]) -> List<Size> {
+  proved require now.size == day.stops.size
+  claim every position in result { position < now.size }
+  claim every position, made in now {
+    result.has(position) == (not made.is_skipped and is_out_of_reach(day, position))
+  }
+
+  out_of_reach(day).filter(position => not now[position].is_skipped)
+}
+
+pub fn plan_stops(day: Day) -> Plan? {
+  // There's a plan only if more dogs are within reach than are safe now. A refill stop is never
+  // skipped, so that's when fewer dogs are out of reach than are skipped now.
+  claim if forecast(day) returns now and find_unreached(day) returns unreached {
+    (result is not none) == (unreached.count(it => it) < now.count(made => made.is_skipped))
+  }
+
+  // It's the plan that the three rules choose, and it changes nothing but what it lists.
+  claim if result is some(plan) and best_additions(day) returns additions {
+    plan.before == day
+      and is_best(day, additions)
+      and are_listed(day, additions, plan.lines)
+      and has_just(day, additions, plan.after)
+  }
+
+  // It comes true: once it's used, exactly the dogs within reach are safe.
+  claim if result is some(plan)
+      and best_additions(day) returns additions
+      and forecast(plan.after) returns visits {
+    plan.safe_dogs == count_safe(visits) and every position in 0..day.stops.size {
+      visits[moved(additions, position)].is_skipped == is_out_of_reach(day, position)
+    }
+  }
+
+  // No dog loses its turn without a warning, and there's no warning about any other.
+  claim if result is some(plan) and forecast(day) returns now {
+    (every position in plan.lost { position < now.size }) and every position, made in now {
+      plan.lost.has(position) == (not made.is_skipped and is_out_of_reach(day, position))
+    }
+  }
+
+  now = forecast(day)
+  unreached = find_unreached(day)
+  if unreached.count(it => it) >= now.count(made => made.is_skipped) { return none }
+
+  additions = best_additions(day)
   after = day_with(day, additions)
-  lost = unreached.filter(position => not now[position].is_skipped)
-  Plan { before: day, after, lines, safe_dogs: count_safe(forecast(after)), lost }
+  proof saves_no_others(day, additions, additions.size)
+  proof forecast_agrees(day, additions, after, additions.size)
+  Plan {
+    before: day,
+    after,
+    lines: lines_of(day, additions, unreached),
+    safe_dogs: count_safe(forecast(after)),
+    lost: find_lost(day, now),
+  }
 }
 
 pub fn Plan.minutes(self) -> Int { @lines.sum(line => Int(line.addition.minutes)) }
