@@ -190,13 +190,13 @@ pub fn day_with(day: Day, additions: [Addition]) -> Day {
 
   var changed = copy day, added = 0
   for position, stop in day.stops {
-    invariant identical(changed.rates, day.rates)
     invariant added == count_new_stops(additions[..position])
     invariant changed.stops.size == day.stops.size + added
     invariant every later in position..day.stops.size {
       changed.stops[later + added] == day.stops[later]
     }
 
+    // A stop that has been dealt with stays where it is, since new ones only go in after it.
     invariant every done in 0..position {
       moved(additions, done) < position + added
         and is_carried_out(day.stops[done], additions[done], changed.stops, moved(additions, done))

@@ -106,7 +106,6 @@ pub proof fn more_would_do(day: Day, less: [Addition], more: [Addition], count: 
   if count > 0 {
     last = count - 1
     more_would_do(day, less, more, last)
-    saves_no_others(day, less, count)
     between = levels_after(day, more[..last])
     more_is_no_worse(day, last, levels_after(day, less[..last]), less[last], between, more[last])
     more_is_no_worse(day, last, between, more[last], most_after(day, last), fullest(day, last))

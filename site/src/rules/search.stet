@@ -110,7 +110,6 @@ proof fn stays_ahead(day: Day, ours: [Addition], addition: Addition, rival: [Add
 
   position = ours.size
   saves_no_others(day, ours, position)
-  saves_no_others(day, rival, position + 1)
   more_is_no_worse(
     day,
     position,
@@ -158,7 +157,6 @@ fn contenders(routes: [Route]) -> List<Route> {
   var kept = List<Route>()
   for at, route in ranked {
     invariant every ahead in kept { ranked[..at].has(ahead) }
-    invariant if at > 0 { kept.first() == ranked[0] }
     invariant every done in ranked[..at] {
       any ahead in kept {
         has_as_much(ahead.levels, done.levels) and ranks_no_lower(ahead, done)
@@ -210,7 +208,6 @@ fn advanced(day: Day, routes: [Route], position: Size, is_unreached: Bool) -> Li
       any route in kept { keeps_up(day, route, rival[..position + 1]) }
     }
   } by {
-    prove any next in longer { keeps_up(day, next, rival[..position + 1]) }
     one_still_keeps_up(day, longer, kept, rival[..position + 1])
   }
 
@@ -341,7 +338,6 @@ pub fn best_additions(day: Day) -> List<Addition> {
   var additions = best_stops(day, unreached)
   spec at_their_longest = additions
   for position in 0..day.stops.size {
-    invariant would_do(day, additions) and is_shortened(additions, at_their_longest)
     invariant every later in position..additions.size {
       additions[later] == at_their_longest[later]
     }
@@ -369,6 +365,4 @@ pub proof fn no_minute_is_spare(day: Day, ours: [Addition], position: Size, less
   require less[position].minutes == ours[position].minutes - 1
   claim are_allowed(day, less)
     and any dog in 0..less.size { skips(day, less, dog) and not is_out_of_reach(day, dog) }
-
-  prove starts_alike(less, ours, position)
 }
