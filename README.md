@@ -77,7 +77,7 @@ The rules are in site/src/rules, which has no vars or views. The forecast is pro
 | A mark changes no reading or verdict | Two days that differ only in their marks have the same verdicts, and the same levels as she sets off for, reaches and leaves each stop. (forecast.stet) | The readings partway through a stop, that the switch changes only the mark, and that the gap is drawn closed |
 | A plan comes true | There's a plan exactly when fewer dogs are out of reach than are unsafe now. In the day that it makes, exactly the dogs within reach are safe, and its count is that day's. That day differs from hers by just the plan's lines, and each line is something that a plan may do. It's used only on the day that it was made for, and changes no other. (planner.stet, additions.stet, reach.stet) | That planning never panics, that the dialog shows the plan for today's day, and that one Undo takes it back |
 | A plan wastes nothing | Of all the plans that make every dog within reach safe, none has fewer new stops. None with as many has a later stop where they first differ. None with the same stops has fewer minutes where they first differ. So a minute less on any line leaves a dog within reach unsafe. (routes.stet, search.stet) | |
-| A plan says whom it helps and costs | Each line's dog is the first within reach that would be unsafe without it. The dogs that are found to be out of reach are exactly those, and the ones that it warns of are exactly those of them that are safe now. (planner.stet) | The total minutes, and the names and places that are shown |
+| A plan says whom it helps and costs | Each line's dog is the first within reach that would be unsafe without it. The list of dogs out of reach has all of them and no other. The warning has exactly those of them that are safe now. (planner.stet) | The total minutes, and the names and places that are shown |
 | She's asked before her assumptions are replaced | The page's command to go back to the sample assumptions runs only after a yes, or after a check that found the sample's rates. That check passes exactly when every rate has its sample value. (app.stet, rates.stet) | That it's her rates that are checked, that Cancel and Escape mean no, and that she isn't asked needlessly |
 | One dog's rinse time leaves the usual figure alone | Setting it changes that dog's rinse time, and no rate or other stop. (day.stet) The compiler checks that only a rate's slider sets a rate, and only "Start over" puts back the sample ones. (app.stet) A usual rinse, scaled for size and dirt, is always within the range of the dog's slider. (usage.stet) | That the slider passes on the right dog and time, and that a rate's slider moves only when she means it to |
 | A change to one stop leaves the others alone | The ids in a day all differ, after any change. Setting a stop's drive, details or plug-in time changes no other stop and no rate. Setting a rate changes no other rate and no stop. Adding or removing a stop keeps the rest, and reordering loses none. (day.stet) | That each control passes the right id, and where a dragged card lands |
@@ -87,7 +87,7 @@ Two things are checked at run time:
 - **An equation is checked each time that it's drawn.** If its answer is off by more than rounding, or is rounded the wrong way, it panics and isn't shown.
 - **A saved day is checked as it's read.** If a figure is out of range, or two stops share an id, the page says so above the verdict, and shows the sample day, or else the last day that the tab could read. The next change saves that, and keeps the unreadable text in the browser's storage as "day.unread".
 
-All that the page draws is only tested, as are reading what she types, the new dog's form, scrolling, saving and undo. A browser that's killed can lose its last minute of saves. The page tests read back the gauges, traces, cards, arithmetic and ledger, and compare them with figures that were worked out separately. model.tests compares every reading and verdict of generated days with a plain model, which uses none of the rules' arithmetic. planner.tests compares the plans for a thousand short days with those of a planner that tries every choice. Speed was measured by hand, in Chromium on a desktop: a plan for 30 dogs shows in about 0.2 seconds, and one for 150 in under a second. No plan is worked out while she drags.
+All that the page draws is only tested, as are reading what she types, the new dog's form, scrolling, saving and undo. A browser that's killed can lose its last minute of saves. The page tests read back the gauges, traces, cards, arithmetic and ledger, and compare them with figures that were worked out separately. model.tests compares every reading and verdict of generated days with a plain model, which uses none of the rules' arithmetic. planner.tests compares the plans for a thousand short days with those of a planner that tries every choice. Speed was measured by hand, in Chromium on a desktop: a plan for 30 dogs shows in about 0.2 seconds, and one for 150 in up to about a second. No plan is worked out while she drags.
 
 ## Stet's parts
 
