@@ -15,6 +15,7 @@ A page that tells a mobile groomer whether her fresh water, waste tank and batte
 - **Try a refill** with the drop between two cards, which says how many dogs would then be safe. A refill stop can fill the water, empty the waste and plug in.
 - **Mark where you can't stop** by selecting a dog's card and switching on "No stop before this dog". That gap shows as closed, and neither the suggestion nor the plan uses it. The mark moves with its dog, and changes no reading or verdict.
 - **"Plan my stops"** is offered while any dog is unsafe. It works out the stops and plug-in minutes for the whole day. Looking changes nothing. "Use this plan" makes all of its changes, and one Undo takes them all back.
+- **"Show battery in percent"** is the switch under the battery's gauge, for checking the forecast against the van's own monitor.
 - Any change can be undone until the page is reloaded, or another tab changes the day.
 - A tab that slept through another tab's changes catches up when it's shown or used, and says so. If it only finds out as you make a change, that change isn't made.
 
@@ -37,6 +38,15 @@ It has two limits:
 - **It assumes a tap, a drain and a socket wherever it needs them.** Mark the dogs before which there are none.
 - **It puts earlier dogs first,** even where skipping one would save two.
 
+## The battery in percent
+
+The switch is off until she turns it on. While it's on, the battery gauge's large figure, the labels on its trace and its column in the ledger are in whole percents of the battery's size. The gauge's small line then gives the watt-hours, as in "2200 of 2400 Wh". Everything else stays in watt-hours, and the water and the waste stay in litres.
+
+- **A reading is rounded down,** so it never promises charge that she hasn't got. It can be below zero. A battery that starts at 45% can read 44%, where 45% of it isn't a whole number of watt-hours.
+- **A change in the ledger is the difference between two readings,** so the column still adds up. It's blank if the reading stays the same, even where a few watt-hours were used.
+- **It changes no verdict, warning, suggested refill or plan.** Those go by watt-hours, so of two readings of 10%, one may be inside the reserve and the other not.
+- **It's no part of the day.** A reload keeps it, and her other tabs follow it. Undo, Redo and "Start over" leave it alone, and it adds no step to undo.
+
 ## What the owner has settled
 
 - **She doesn't drive to a dog that she skips.** Its own verdict and shortfall count the charge from that drive, but the round goes on from the levels that she had before it. So removing a dog that's marked "Don't start" changes no other dog's verdict, and no reading at any other stop.
@@ -53,7 +63,7 @@ It has two limits:
 
 - **A dog that isn't safe is skipped,** so a smaller dog after it can still be safe, and its card then says "if you skip Moose". A dashed line shows what driving there and starting it would do. The ledger lists those steps, and one more that takes them all back.
 - A dog that leaves exactly the reserve is safe. Each of the three resources has its own reserve.
-- Amounts are in tenths of a litre, tenths of a minute and whole watt-hours. Use is rounded up and gain is rounded down, and the arithmetic says where. Nothing is rounded again for display.
+- Amounts are in tenths of a litre, tenths of a minute and whole watt-hours. Use is rounded up and gain is rounded down, and the arithmetic says where. Nothing is rounded again for display, but for the battery in percent.
 - A comma may be typed for the point.
 - A dog's own rinse time replaces the whole of coat × size × dirt, and stays until she puts it back.
 - Driving charges the battery. A new refill stop has no drive and no time plugged in until she sets them, so the suggested refill never counts on charging. A plan does.
