@@ -1,5 +1,5 @@
 // Every amount is a whole number of the last digit that the page prints, so 3.5 L is kept as 35.
-// Nothing is rounded for display, which is why the figures on the screen add up exactly.
+// Nothing is rounded as it's printed, which is why the figures on the screen add up exactly.
 
 pub table Unit         | symbol: Str | has_tenths: Bool {
   litres               | " L"        | true
