@@ -9,7 +9,7 @@ import ./units { Unit }
 type Capacity = Int where it > 0
 
 // `percent_of` is none if the figures are in the resource's own unit.
-pub type Readout { pub readonly resource: Resource, percent_of: Capacity? }
+pub type Readout { resource: Resource, percent_of: Capacity? }
 
 pub fn Readout.new(rates: Rates, resource: Resource, is_battery_in_percent: Bool) -> Readout {
   if resource == :battery and is_battery_in_percent {

@@ -7,6 +7,7 @@ import ../rules/steps { Phase }
 import ../selection
 import ./cards { Cards }
 import ./lane { Lane }
+import ./percent_switch { PercentSwitch }
 import ./refill_buttons { RefillGaps }
 
 const selected_card = ".stop[aria-current=true]"
@@ -47,6 +48,7 @@ pub view Board() {
         <div class="lanes" on.keydown={move_selection(event)}>
           for resource in Resource.all { <Lane resource={resource}/> }
         </div>
+        <div class="board-side"><PercentSwitch/></div>
         <Axis/>
       </div>
     </div>
@@ -106,7 +108,6 @@ view Corner() {
 }
 
 view Axis() {
-  <div class="board-side"></div>
   <div class="axis" aria-hidden="true">
     for step in plan.steps key step.point() {
       if step.phase is :departure | :skip { continue }

@@ -9,7 +9,7 @@
   box-shadow: none;
 }
 
-.gauge, .trace-box { height: clamp(108px, (100vh - 456px) / 3, 210px); border-top: 1px solid var(--rule) }
+.gauge, .trace-box { height: clamp(108px, (100vh - 468px) / 3, 210px); border-top: 1px solid var(--rule) }
 
 .gauge { justify-content: start; padding-left: 14px; text-align: left }
 .readings { display: grid; gap: 3px }
@@ -17,6 +17,10 @@
 .readings strong { color: var(--mark, var(--ink)); font-size: 21px; letter-spacing: -0.05em }
 .readings small { min-height: 1lh; color: var(--quiet); font-size: 12px; font-weight: 400 }
 .readings .caution { color: var(--mark, var(--quiet)) }
+
+/* A line such as "12000 of 20000 Wh" breaks before "of", so that it stays clear of the vessel. */
+.readings .capacity { max-width: 100px; padding-block: 2px; line-height: 14px; white-space: normal }
+.capacity span { white-space: nowrap }
 
 .vessel {
   position: absolute;
@@ -135,7 +139,7 @@ path, polyline, line { vector-effect: non-scaling-stroke }
   .gauge { padding-left: 8px; white-space: normal }
   .readings { width: 70px; line-height: 1.15 }
   .readings strong { font-size: 15px }
-  .readings small { font-size: 11px; line-height: inherit }
+  .readings :is(small, .capacity) { padding: 0; font-size: 11px; line-height: inherit }
   .vessel { right: 2px; width: 11px; padding: 1px; border-width: 1px }
   .vessel::before { display: none }
 }

@@ -1,19 +1,22 @@
 // One resource's gauge, and its trace through the day. The two share a scale.
+import ../display
 import ../plan
 import ../rules/levels { Resource }
 import ../rules/plot { Plot, Segment, plot }
+import ../rules/readout { Readout }
 import ../selection
 
 pub view Lane(resource: Resource) {
   live drawing = plot(plan.today.rates, plan.steps, resource)
+  live readout = display.readout(resource)
 
   <div class="lane" data-resource={resource} role="group" aria-label={resource.label}>
-    <Gauge resource={resource} drawing={@drawing}/>
-    <div class="trace-box"><Trace resource={resource} drawing={@drawing}/></div>
+    <Gauge resource={resource} drawing={@drawing} readout={@readout}/>
+    <div class="trace-box"><Trace resource={resource} drawing={@drawing} readout={@readout}/></div>
   </div>
 }
 
-view Gauge(resource: Resource, drawing: Plot) {
+view Gauge(resource: Resource, drawing: Plot, readout: Readout) {
   live selected = drawing.segments[selection.position]
   live level = @selected.step.after.get(resource)
   live capacity = plan.today.rates.get(resource.capacity)
@@ -26,8 +29,11 @@ view Gauge(resource: Resource, drawing: Plot) {
   >
     <span class="readings">
       <span class="eyebrow">{resource.label}</span>
-      <strong class="figure">{resource.unit.show(@level)}</strong>
-      <small class="capacity">"of {resource.unit.show(@capacity)}"</small>
+      <strong class="figure">{readout.show(@selected.step.after)}</strong>
+      <small class="capacity">
+        if readout.unit() == :percent { "{resource.unit.digits(@level)} " }
+        <span>"of {resource.unit.show(@capacity)}"</span>
+      </small>
       <small class="caution">
         if @level < 0 {
           "would run out"
@@ -46,7 +52,7 @@ view Gauge(resource: Resource, drawing: Plot) {
   </button>
 }
 
-view Trace(resource: Resource, drawing: Plot) {
+view Trace(resource: Resource, drawing: Plot, readout: Readout) {
   live course = drawing.course().map(spot => "{spot.x.to_fixed(2)},{spot.y.to_fixed(2)}").join(" ")
   live cursor = drawing.segments[selection.position].to
 
@@ -72,7 +78,7 @@ view Trace(resource: Resource, drawing: Plot) {
       }
     </svg>
     for segment in drawing.segments key segment.step.point() {
-      <TracePoint resource={resource} segment={segment}/>
+      <TracePoint resource={resource} segment={segment} readout={readout}/>
     }
   </div>
 }
@@ -90,7 +96,7 @@ view Reserve(resource: Resource, drawing: Plot) {
 }
 
 // The whole height of a step's column is its button. Tab stops only at the selected one.
-view TracePoint(resource: Resource, segment: Segment) {
+view TracePoint(resource: Resource, segment: Segment, readout: Readout) {
   live step = segment.step
   live is_now = @step.point() == selection.step.point()
   live is_selected = @is_now and resource == selection.resource
@@ -116,7 +122,7 @@ view TracePoint(resource: Resource, segment: Segment) {
       class.below={segment.to.y < 26.0}
       class.rightward={segment.to.x < 6.0}
     >
-      {resource.unit.show(@step.after.get(resource))}
+      {readout.show(@step.after)}
     </span>
   </button>
 }

@@ -1,6 +1,7 @@
 // Every step of the day in one table, with what it changes and what the gauges then read.
 import fields
 import extra/data_table
+import ../display
 import ../plan
 import ../rules/levels { Resource }
 import ../rules/steps { Step }
@@ -40,7 +41,8 @@ pub view Ledger() {
 }
 
 view Reading(step: Step, resource: Resource) {
-  live change = step.change.get(resource)
+  live readout = display.readout(resource)
+  live change = @readout.change(step)
 
   <button
     class="reading plain figure"
@@ -49,8 +51,8 @@ view Reading(step: Step, resource: Resource) {
     on.click={selection.select(step.point(), resource)}
   >
     <span class="change">
-      if @change != 0 { {resource.unit.show_change(@change)} }
+      if @change != 0 { {@readout.unit().show_change(@change)} }
     </span>
-    <span class="level">{resource.unit.show(step.after.get(resource))}</span>
+    <span class="level">{@readout.show(step.after)}</span>
   </button>
 }

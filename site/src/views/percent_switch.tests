@@ -1,0 +1,129 @@
+import test_tabs { BrowserTab, css, open_tab }
+import ../helpers { card, gauges, headline, open_day }
+import ../rules/helpers as days { sample_with }
+import ../rules/rates { Amount, Rate }
+
+with test_tabs
+
+const switch = "Show battery in percent"
+
+// The sample's ids for these dogs.
+const biscuit = 1
+const pickle = 3
+
+const dryer_only: List<(Rate, Amount)> = [(:pump, 0), (:heater, 0)]
+
+fn open_in_percent(dogs: [Int], rates: [(Rate, Amount)]) -> BrowserTab {
+  var day = sample_with(rates)
+  for id in 1..=6 {
+    if not dogs.has(id) { day.remove(id) }
+  }
+
+  tab = open_day(day)
+  tab.resize(1440, 3000)  // Only the ledger's rows in sight are drawn.
+  tab.click(switch)
+  tab
+}
+
+fn said(tab: BrowserTab, selector: Str) -> Text { tab.texts(css(selector)).join(" | ") }
+
+fn gauge(tab: BrowserTab) -> Text {
+  said(tab, "[data-resource=battery] .gauge :is(strong, small)")
+}
+
+fn readings(tab: BrowserTab) -> Text { said(tab, ".reading[data-resource=battery] .level") }
+
+fn changes(tab: BrowserTab) -> Text { said(tab, ".reading[data-resource=battery] .change") }
+
+fn reason(tab: BrowserTab) -> Text { said(tab, ".verdict .words p") }
+
+test "the switch is off on a first visit" {
+  tab = open_tab("/")
+  expect not tab.is_checked(switch) and tab.has_text(css(".moment"), "Moose · Rinse")
+  expect gauge(tab) == "2603 Wh | of 5000 Wh | if you started"
+}
+
+test "the gauge, the labels and the ledger are in percent, and the rest stays in watt-hours" {
+  tab = open_in_percent([biscuit], [(:battery, 2400)])
+  expect readings(tab) == "100% | 100% | 97% | 91% | 70%"
+  expect changes(tab) == "+100% |  | −3% | −6% | −21%"
+
+  tab.click("Battery at Biscuit · Rinse")
+  tab.hover("Battery at Biscuit · Rinse")
+  expect gauge(tab) == "91% | 2200 of 2400 Wh | "
+  expect said(tab, "#selected-point .flag") == "91%"
+  expect tab.texts(css(".sum"))[0]
+    == "Battery gauge 2200 Wh = Before this step 2334 Wh − Charge used 134 Wh"
+  expect said(tab, "[data-resource=battery] .reserve") == "reserve 500 Wh"
+  expect reason(tab)
+    == "The round ends with 116.5 L of fresh water, 21.3 L in the waste tank and 1700 Wh in the battery."
+  expect tab.texts(css(".reading[data-resource=fresh] .level")).last() == "116.5 L"
+}
+
+test "a reload keeps the switch, and it's no step to undo" {
+  tab = open_in_percent([biscuit], [(:battery, 2400)])
+  expect tab.is_disabled("Undo")
+  tab.reload()
+  expect tab.is_checked(switch) and tab.is_disabled("Undo")
+
+  tab.click("Assumptions")
+  tab.type("Battery size", "3400")
+  expect readings(tab) == "100% | 100% | 98% | 94% | 79%"
+  tab.click(switch)
+  expect readings(tab) == "3400 Wh | 3400 Wh | 3334 Wh | 3200 Wh | 2700 Wh"
+  tab.click("Undo")
+  expect tab.value("Battery size") == "2400" and not tab.is_checked(switch)
+  expect tab.is_disabled("Undo")
+
+  tab.click(switch)
+  tab.click("Redo")
+  expect tab.value("Battery size") == "3400" and tab.is_checked(switch)
+}
+
+test "a dog that leaves just the reserve is safe, and a shortfall is in watt-hours" {
+  tab = open_in_percent([biscuit], dryer_only + [(:battery, 2000), (:battery_start, 45)])
+  expect readings(tab) == "45% | 50% | 50% | 50% | 25%"
+  expect said(tab, ".stop").ends_with("Safe to start")
+
+  tab.click("Assumptions")
+  tab.type("Battery at the start", "44")
+  expect readings(tab) == "44% | 49% | 49% | 49% | 24% | 44%"
+  expect said(tab, ".stop").contains("Don't start")
+  expect reason(tab).ends_with("you need 20 Wh more charge.")
+}
+
+test "a reading is below zero where a dog would run the battery flat" {
+  tab = open_in_percent([biscuit], dryer_only + [(:battery, 2000), (:battery_start, 10)])
+  expect readings(tab) == "10% | 15% | 15% | 15% | −10% | 10%"
+  expect changes(tab) == "+10% | +5% |  |  | −25% | +20%"
+  tab.click("Battery at Biscuit · Blow-dry")
+  expect gauge(tab) == "−10% | −200 of 2000 Wh | would run out"
+}
+
+test "the plan is the same with the switch on or off, and comes true in percent" {
+  tab = open_in_percent([biscuit, pickle], dryer_only + [(:battery, 1000)])
+  tab.click("Battery at Pickle · Blow-dry")
+  expect gauges(tab)[2] == "47%" and reason(tab).ends_with("you need 30 Wh more charge.")
+  for _ in 0..2 {
+    tab.click(switch)
+    tab.click("Plan my stops")
+    expect said(tab, ".stop-plan li") == "New stop before Pickle needed for Pickle 1 min"
+    if not tab.is_checked(switch) { tab.press("escape") }
+  }
+
+  tab.click("Use this plan")
+  expect readings(tab).ends_with("53% | 65% | 65% | 65% | 50%")
+  expect said(tab, ".score strong") == "2/2"
+}
+
+test "starting over leaves the switch on" {
+  tab = open_in_percent([biscuit], [(:battery, 2400)])
+  for step in ["Start over", "Clear the round for a new day"] { tab.click(step) }
+  for step in ["Start over", "Go back to the sample assumptions", "Replace my figures"] {
+    tab.click(step)
+  }
+
+  expect tab.is_checked(switch) and gauge(tab) == "100% | 5000 of 5000 Wh | "
+  for step in ["Start over", "Go back to the sample round"] { tab.click(step) }
+  expect tab.is_checked(switch) and readings(tab).starts_with("100% | 100% | 98% | 96% | 86%")
+}
