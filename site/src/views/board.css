@@ -17,7 +17,7 @@ h2 { margin: 0; font-size: 17px }
 .moment { display: grid; margin: auto 0 0; font-size: 13px }
 .moment span { overflow: hidden; text-overflow: ellipsis; white-space: nowrap }
 
-.axis { display: flex; align-items: start; margin: 0 var(--inset); padding: 2px 0 8px; color: var(--quiet) }
+.axis { display: flex; margin: 0 var(--inset); padding: 2px 0 8px; color: var(--quiet) }
 .axis span { display: grid; flex: 1; place-items: center }
 .axis [data-phase="refill"] { flex: 3 }
 .axis [data-phase="drive"] { opacity: 0.55 }

@@ -48,7 +48,6 @@ pub view Board() {
         <div class="lanes" on.keydown={move_selection(event)}>
           for resource in Resource.all { <Lane resource={resource}/> }
         </div>
-        <div class="board-side"><PercentSwitch/></div>
         <Axis/>
       </div>
     </div>
@@ -108,6 +107,7 @@ view Corner() {
 }
 
 view Axis() {
+  <div class="board-side"></div>
   <div class="axis" aria-hidden="true">
     for step in plan.steps key step.point() {
       if step.phase is :departure | :skip { continue }
@@ -120,6 +120,8 @@ view Axis() {
 
 view Legend() {
   <footer>
+    // Inside the scroller, focusing this would scroll a long round back to its start.
+    <PercentSwitch/>
     for phase in [Phase.drive, :wash, :rinse, :dry] {
       <span><PhaseIcon phase={phase}/>{phase.label}</span>
     }

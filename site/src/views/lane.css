@@ -9,7 +9,7 @@
   box-shadow: none;
 }
 
-.gauge, .trace-box { height: clamp(108px, (100vh - 468px) / 3, 210px); border-top: 1px solid var(--rule) }
+.gauge, .trace-box { height: clamp(108px, (100vh - 456px) / 3, 210px); border-top: 1px solid var(--rule) }
 
 .gauge { justify-content: start; padding-left: 14px; text-align: left }
 .readings { display: grid; gap: 3px }

@@ -1,5 +1,6 @@
-label { gap: 8px; padding: 2px 4px 6px 14px; color: var(--quiet); font-size: 12px; line-height: 1.15 }
+/* The margin gives a finger more to aim at, without making the legend any taller. */
+label { gap: 6px; margin: -8px 0; padding: 8px 0; color: var(--ink); font-size: 12px }
 
 @media (width < 640px) {
-  label { gap: 4px; padding: 6px 0 8px 8px; font-size: 11px }
+  label { flex-basis: 100%; margin-bottom: 0 }
 }

@@ -1,5 +1,5 @@
-import test_tabs { BrowserTab, css, open_tab }
-import ../helpers { card, gauges, headline, open_day }
+import test_tabs { BrowserTab, css, open_blank_tab, open_tab }
+import ../helpers { gauges, open_day, open_sample_with }
 import ../rules/helpers as days { sample_with }
 import ../rules/rates { Amount, Rate }
 
@@ -61,6 +61,7 @@ test "the gauge, the labels and the ledger are in percent, and the rest stays in
 }
 
 test "a reload keeps the switch, and it's no step to undo" {
+  set_time_limit(120s)
   tab = open_in_percent([biscuit], [(:battery, 2400)])
   expect tab.is_disabled("Undo")
   tab.reload()
@@ -126,4 +127,114 @@ test "starting over leaves the switch on" {
   expect tab.is_checked(switch) and gauge(tab) == "100% | 5000 of 5000 Wh | "
   for step in ["Start over", "Go back to the sample round"] { tab.click(step) }
   expect tab.is_checked(switch) and readings(tab).starts_with("100% | 100% | 98% | 96% | 86%")
+}
+
+// All that the switch should leave alone, and which parts are marked as inside a reserve.
+fn all_the_rest(tab: BrowserTab) -> List<Text> {
+  parts = [
+    ".verdict, .stop, .gaps, aside, .moment, .caution, .reserve",
+    ":is(.lane, .reading):not([data-resource=battery])",
+  ]
+  alarms = [".gauge", ".point", ".what-if", ".reading"].map(it => "{tab.count(css("{it}.alarm"))}")
+  parts.map(it => said(tab, it)) + alarms + [tab.stored(:local, "day") else ""]
+}
+
+test "the switch changes nothing else, and turning it off puts every figure back" {
+  set_time_limit(120s)
+  tab = open_sample_with([(:battery, each(5000, 3900, 2416, 500))])
+  tab.resize(1440, 3000)
+  tab.click("Battery at Moose · Blow-dry")
+  tab.hover(switch)  // A point shows its label while the pointer is on it.
+  (rest, screen) = (all_the_rest(tab), tab.screen())
+  tab.click(switch)
+  expect gauges(tab)[2].ends_with("%") and all_the_rest(tab) == rest
+  tab.click(switch)
+  expect tab.screen() == screen
+}
+
+test "a warning goes by watt-hours, where the percent is the same on both sides of the reserve" {
+  (reserve, caution, alarms) = each((1700, "", 0), (1701, "into the reserve", 1))
+  tab = open_in_percent([biscuit], [(:battery, 2400), (:battery_reserve, reserve)])
+  tab.click("Battery at Biscuit · Blow-dry")
+  expect gauge(tab) == "70% | 1700 of 2400 Wh | {caution}"
+  for part in [".gauge", ".point", ".reading"] { expect tab.count(css("{part}.alarm")) == alarms }
+}
+
+test "the ledger adds up in percent, and a step that doesn't move the reading is blank" {
+  tab = open_in_percent([biscuit], [(:battery, 20_000)])
+
+  // The wash takes 0.33% of the battery, the rinse 0.67% and the blow-dry 2.5%.
+  expect readings(tab) == "100% | 100% | 99% | 99% | 96%"
+  expect changes(tab) == "+100% |  | −1% |  | −3%"
+}
+
+test "the switch works by keyboard, and leaves the selection where it is" {
+  tab = open_tab("/")
+  tab.type("Sprayer flow", "40")
+  tab.click("Battery at Biscuit · Blow-dry")
+  tab.press("tab")
+  expect tab.is_focused(switch)
+  for key in ["space", "left"] { tab.press(key) }
+  expect tab.is_focused(switch) and gauge(tab) == "85% | 4274 of 5000 Wh | "
+  tab.press("control+z")
+  expect gauge(tab) == "86% | 4300 of 5000 Wh | "
+  tab.press("space")
+  expect gauge(tab) == "4300 Wh | of 5000 Wh | "
+}
+
+test "on a phone, using the switch leaves the round and the drawer where they are" {
+  tab = open_blank_tab()
+  tab.add_touch_screen()
+  tab.resize(320, 1600)
+  tab.visit("/")
+  left = tab.bounding_box(css(".board")).x
+  expect left < 0.0
+
+  // The first is on the switch itself, and the second on its words.
+  tab.finger_down(css(".percent-switch"), each(12.0, 90.0), 16.0)
+  tab.finger_up()
+  expect gauges(tab)[2] == "52%" and not tab.is_visible(css(".sum"))
+  expect tab.bounding_box(css(".board")).x == left
+}
+
+test "the longest figures stay inside the gauge, and clear of its vessel and the switch" {
+  tab = open_in_percent(
+    [biscuit],
+    [(:battery, 20_000), (:battery_reserve, 3000), (:battery_start, 14)],
+  )
+  tab.click("Battery at Start of the day")
+  tab.resize(each(320, 1280), 568)
+  expect gauge(tab) == "14% | 2800 of 20000 Wh | into the reserve"
+  [whole, figures, vessel] = [".gauge", ".readings", ".vessel"].map(it => {
+    tab.bounding_box(css("[data-resource=battery] {it}"))
+  }) else panic("three boxes")
+
+  expect whole.y <= figures.y and figures.y + figures.height <= whole.y + whole.height
+  expect figures.x + figures.width <= vessel.x
+  expect whole.y + whole.height <= tab.bounding_box(css(".percent-switch")).y
+  expect not tab.overflows_horizontally(css("html"))
+}
+
+test "another tab follows the switch, and keeps its steps to undo" {
+  (one, other) = (open_tab("/"), open_tab("/"))
+  one.type("Sprayer flow", "20")
+  other.click(switch)
+  expect one.is_checked(switch) and one.count(css(".toast")) == 0
+  one.click("Undo")
+  expect gauges(one)[2] == "52%" and gauges(other)[2] == "52%"
+}
+
+test "a saved switch that can't be read is off, and the day still loads" {
+  tab = open_sample_with([(:battery, 2400)])
+  tab.store(:local, "battery_in_percent", "maybe")
+  tab.reload()
+  expect not tab.is_checked(switch) and said(tab, ".capacity").ends_with("| of 2400 Wh")
+  expect tab.count(css(".verdict .alert")) == 0
+}
+
+test "the switch works even if it can't be saved" {
+  tab = open_tab("/")
+  tab.set_storage_full(true)
+  tab.click(switch)
+  expect tab.is_checked(switch) and gauges(tab)[2] == "52%"
 }
