@@ -4,6 +4,7 @@ import widgets/menus
 import widgets/shortcuts
 import widgets/toasts
 import widgets/tooltips
+import ./display
 import ./plan
 import ./rules/day { Day }
 import ./rules/rates { Rates }
@@ -11,6 +12,7 @@ import ./views/add_dog { AddDog }
 import ./views/board { Board }
 import ./views/inspector { Inspector }
 import ./views/ledger { Ledger }
+import ./views/percent_switch { PercentSwitch }
 import ./views/slider { RateSlider }
 import ./views/verdict { Verdict }
 
@@ -19,6 +21,9 @@ import ./views/verdict { Verdict }
 claim never uses Rates.set except [RateSlider]
 claim never uses Day.load_sample_rates except [StartOver]
 claim never uses Rates.new except [StartOver, plan.store]
+
+// Only her switch turns percent on or off, so Undo and "Start over" never do.
+claim never uses display.show_battery_in_percent except [PercentSwitch]
 
 // Figures that she has measured are never thrown away unless she says so.
 claim before plan.load_sample_rates() {
