@@ -79,6 +79,8 @@ The rules are in site/src/rules, which has no vars or views. The forecast is pro
 | A dog is safe exactly when she can finish it and keep her reserve | A dog is skipped exactly when its wash, rinse and blow-dry would leave too little water, waste room or charge. A safe dog keeps the reserve after each of those steps. If she skips the others, she never reaches or leaves a stop below empty or over full. (visits.stet, forecast.stet) | The three sums that explain a verdict, and how much more she's told that she needs |
 | Rounding never makes a dog look safe | Each time, volume and energy that a dog uses is rounded up to its last digit, and the charge on offer is rounded down. She starts with water and charge rounded down, and waste rounded up. No wash, rinse or blow-dry takes less than it would unrounded, and no charger gives more. Nor does a step take more than that rounding explains, and a battery gains all that's on offer until it's full. (usage.stet, levels.stet) | Which rate goes with each coat, size, dirtiness and resource |
 | The steps add up to the gauges | Each step's reading is the one before it plus its change. The day's steps are the departure and then every stop's steps, in order, with none missing or extra. Each stop's steps arrive and leave at the levels that its verdict goes by. A trace has one segment for each step. (steps.stet, plot.stet) | Where a trace's points go, and the equations that explain a step |
+| A percent never promises charge that she hasn't got | A battery reading in percent is its share of the battery's size, rounded down. It's 100% or more only if the battery is full, and below zero exactly when it would run out. Each reading in the ledger is the one above it plus its change, in percent too. (readout.stet) | That the gauge, the labels and the ledger print those figures |
+| The percent switch is only a way of looking | With it off, each reading and change is the step's own, in its usual unit. The water's and the waste's are so with it on too. (readout.stet) The compiler checks that no control but the switch sets it. (app.stet) | That it changes no verdict, warning, suggested refill or plan, though none of their rules is given it. That a reload keeps it, and that it adds no step to undo |
 | She's told of trouble exactly when a dog is skipped | Trouble is found for each skipped dog, and for no other stop. The banner's trouble is the first skipped dog's, and there's none only if no dog is skipped. The resource that's named really is short at that step, and it's never called just low if anything would run out. (trouble.stet) | That the earliest such step is the one that's named |
 | Removing a skipped dog changes nothing else | After it's removed, every other stop has the same verdict, and the same levels as she sets off, arrives and leaves. (forecast.stet) | The readings partway through each stop, and that its drive is dashed and marked |
 | A refill never rescues an earlier dog | Two rounds with the same rates and the same first stops have the same levels and verdicts at those stops, whatever comes later. (forecast.stet) | |
