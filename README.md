@@ -72,34 +72,38 @@ The switch is off until she turns it on. While it's on, the battery gauge's larg
 
 ## Its rules, and how they're checked
 
-The rules are in site/src/rules, which has no vars or views. The forecast is proved never to panic. The other proofs cover calls that return, and don't rule out a panic.
+The rules are in site/src/rules, which has no vars or views. The forecast is proved never to panic. The other proofs, the plan's among them, say only what an answer is, and don't rule out a panic.
+
+**The proofs are about the figures, and not the screen.** For every rule below, it's only tested that each control passes on the right dog, gap and amount, and that the page shows the answer that was worked out. The last column has what else is only tested. A *skipped* dog is one that's marked "Don't start".
 
 | Rule | Proved | Only tested |
 |-|-|-|
-| A dog is safe exactly when she can finish it and keep her reserve | A dog is skipped exactly when its wash, rinse and blow-dry would leave too little water, waste room or charge. A safe dog keeps the reserve after each of those steps. If she skips the others, she never reaches or leaves a stop below empty or over full. (visits.stet, forecast.stet) | The three sums that explain a verdict, and how much more she's told that she needs |
-| Rounding never makes a dog look safe | Each time, volume and energy that a dog uses is rounded up to its last digit, and the charge on offer is rounded down. She starts with water and charge rounded down, and waste rounded up. No wash, rinse or blow-dry takes less than it would unrounded, and no charger gives more. Nor does a step take more than that rounding explains, and a battery gains all that's on offer until it's full. (usage.stet, levels.stet) | Which rate goes with each coat, size, dirtiness and resource |
-| The steps add up to the gauges | Each step's reading is the one before it plus its change. The day's steps are the departure and then every stop's steps, in order, with none missing or extra. Each stop's steps arrive and leave at the levels that its verdict goes by. A trace has one segment for each step. (steps.stet, plot.stet) | Where a trace's points go, and the equations that explain a step |
-| A percent never promises charge that she hasn't got | A battery reading in percent is its share of the battery's size, rounded down. It's 100% or more only if the battery is full, and below zero exactly when it would run out. Each reading in the ledger is the one above it plus its change, in percent too. (readout.stet) | That the gauge, the labels and the ledger print those figures |
-| The percent switch is only a way of looking | With it off, each reading and change is the step's own, in its usual unit. The water's and the waste's are so with it on too. (readout.stet) The compiler checks that no control but the switch sets it. (app.stet) | That it changes no verdict, warning, suggested refill or plan, though none of their rules is given it. That a reload keeps it, and that it adds no step to undo |
-| She's told of trouble exactly when a dog is skipped | Trouble is found for each skipped dog, and for no other stop. The banner's trouble is the first skipped dog's, and there's none only if no dog is skipped. The resource that's named really is short at that step, and it's never called just low if anything would run out. (trouble.stet) | That the earliest such step is the one that's named |
-| Removing a skipped dog changes nothing else | After it's removed, every other stop has the same verdict, and the same levels as she sets off, arrives and leaves. (forecast.stet) | The readings partway through each stop, and that its drive is dashed and marked |
-| A refill never rescues an earlier dog | Two rounds with the same rates and the same first stops have the same levels and verdicts at those stops, whatever comes later. (forecast.stet) | |
-| The count under a gap comes true | Each open gap between two dogs has a count, and no closed one does. It's how many dogs are safe once she adds that refill. Given those counts and today's, one is suggested exactly when some count is higher, and no other beats it, or wins a tie with it. (refills.stet) | That the page passes in today's count, and that a button adds the refill in its own gap |
-| A refill warns of just the dogs that it costs | The dogs that are found for a gap are exactly those that are safe now and skipped with that refill, once each and in round order. (refills.stet) | That the mark, the tip, the label and the suggestion show those dogs |
-| A mark changes no reading or verdict | Two days that differ only in their marks have the same verdicts, and the same levels as she sets off for, reaches and leaves each stop. (forecast.stet) | The readings partway through a stop, that the switch changes only the mark, and that the gap is drawn closed |
-| A plan comes true | There's a plan exactly when fewer dogs are out of reach than are unsafe now. In the day that it makes, exactly the dogs within reach are safe, and its count is that day's. That day differs from hers by just the plan's lines, and each line is something that a plan may do. It's used only on the day that it was made for, and changes no other. (planner.stet, additions.stet, reach.stet) | That planning never panics, that the dialog shows the plan for today's day, and that one Undo takes it back |
-| A plan wastes nothing | Of all the plans that make every dog within reach safe, none has fewer new stops. None with as many has a later stop where they first differ. None with the same stops has fewer minutes where they first differ. So a minute less on any line leaves a dog within reach unsafe. (routes.stet, search.stet) | |
-| A plan says whom it helps and costs | Each line's dog is the first within reach that would be unsafe without it. The list of dogs out of reach has all of them and no other. The warning has exactly those of them that are safe now. (planner.stet) | The total minutes, and the names and places that are shown |
-| She's asked before her assumptions are replaced | The page's command to go back to the sample assumptions runs only after a yes, or after a check that found the sample's rates. That check passes exactly when every rate has its sample value. (app.stet, rates.stet) | That it's her rates that are checked, that Cancel and Escape mean no, and that she isn't asked needlessly |
-| One dog's rinse time leaves the usual figure alone | Setting it changes that dog's rinse time, and no rate or other stop. (day.stet) The compiler checks that only a rate's slider sets a rate, and only "Start over" puts back the sample ones. (app.stet) A usual rinse, scaled for size and dirt, is always within the range of the dog's slider. (usage.stet) | That the slider passes on the right dog and time, and that a rate's slider moves only when she means it to |
-| A change to one stop leaves the others alone | The ids in a day all differ, after any change. Setting a stop's drive, details or plug-in time changes no other stop and no rate. Setting a rate changes no other rate and no stop. Adding or removing a stop keeps the rest, and reordering loses none. (day.stet) | That each control passes the right id, and where a dragged card lands |
+| A dog is safe exactly when she can finish it and keep her reserve | A dog is skipped exactly when its wash, rinse and blow-dry would leave less than her reserve of water, waste room or charge. A safe dog keeps the reserve after each of those steps. If she skips the others, she never reaches or leaves a stop below empty or over full. (visits.stet, forecast.stet) | The three sums that explain a verdict, and how much more she's told that she needs |
+| Rounding never makes a dog look safe | The minutes, water and charge that a dog uses are rounded up, and charging is rounded down. She starts with water and charge rounded down, and waste rounded up. So no step takes less than it would unrounded, and no charger gives more. Nothing but rounding is held against her, and the battery takes all the charge on offer until it's full. (usage.stet, levels.stet) | Which rate goes with each coat, size, dirtiness and resource |
+| The steps add up to the gauges | Each step's reading is the one before it plus its change. The day's steps are the departure and then every stop's steps, in order, with none missing or extra. They agree with the levels that each verdict goes by, and a trace has every one of them. (steps.stet, plot.stet) | Where a trace's points go, and the equations that explain a step |
+| A percent never promises charge that she hasn't got | A battery reading in percent is its share of the battery's size, rounded down. It reaches 100% only if the battery is full, and is below zero exactly when it would run out. The ledger adds up in percent too. (readout.stet) | |
+| The percent switch is only a way of looking | With it off, every reading and change is in litres or watt-hours, just as it was worked out. Turning it on changes none for the water or the waste. (readout.stet) The compiler checks that no other control turns it on or off. (app.stet) | That it changes no verdict, warning, suggested refill or plan. That a reload keeps it, and that it adds no step to undo |
+| She's told of trouble exactly when a dog is skipped | Every skipped dog has a reason, and no other stop has one. The verdict gives the first skipped dog's, if there is one. What a reason names really is short at that step, and it never says just "low" if anything would run out. (trouble.stet) | That the earliest such step is the one that's named |
+| Removing a skipped dog changes nothing else | After it's removed, every other stop has the same verdict, and the same levels as she sets off, arrives and leaves. (forecast.stet) | The readings partway through each stop |
+| A refill never rescues an earlier dog | Nothing later in the round changes a stop's levels or its verdict. (forecast.stet) | |
+| The count under a gap comes true | Each open gap between two dogs has a count, and no closed one does. It's how many dogs are safe once she adds that refill. A refill is suggested exactly when one would make more dogs safe than are now. It has the highest count, with ties settled as above. (refills.stet) | That the number of dogs safe now, which it has to beat, is passed in rightly |
+| A refill warns of just the dogs that it costs | A gap's warning has exactly the dogs that are safe now and would be skipped with that refill, once each and in round order. (refills.stet) | |
+| "No stop before this dog" changes no reading or verdict | Marking or unmarking dogs changes no verdict, and no level as she sets off for, reaches or leaves a stop. (forecast.stet) | The readings partway through each stop |
+| A plan comes true | There's a plan exactly when more dogs are within reach than are safe now. Once it's used, exactly the dogs within reach are safe, and as many as it said. It makes just the changes that it lists, and only those that a plan may make. If the day has changed since it was made, using it does nothing. (planner.stet, additions.stet, reach.stet) | |
+| A plan has no stop or minute to spare | It's the plan that the three rules in "How the stops are planned" choose. So fewer new stops, or a minute less at any stop, would leave a dog within reach unsafe. It isn't always the way to wash the most dogs, since it puts earlier dogs first. (routes.stet, search.stet) | |
+| A plan says whom it helps and costs | Each line names the first dog within reach that would be unsafe without it. The plan lists exactly the dogs out of reach, and warns of just those of them that are safe now. (planner.stet) | The total minutes, and the wording of each stop's place |
+| "Go back to the sample assumptions" asks first | It goes ahead only after a yes, or after a check finds that every rate already has its sample value. (app.stet, rates.stet) | That it's her rates that are checked, that Cancel and Escape mean no, and that she isn't asked needlessly |
+| One dog's rinse time leaves the usual figure alone | Setting it changes that dog's rinse time, and no rate or other stop. (day.stet) The compiler checks that only a rate's slider sets a rate, and only "Start over" resets them all. That check leaves out Undo, Redo and loading a saved day, which replace the whole day, rates and all. (app.stet) The dog's slider can always show its usual rinse time. (usage.stet) | That a rate's slider moves only when she means it to |
+| A change to one stop leaves the others alone | Setting a stop's drive, details or plug-in time changes no other stop and no rate. Setting a rate changes no other rate and no stop. Adding or removing a stop keeps the rest, and reordering loses none. No two stops ever share an id. (day.stet) | Where a dragged card lands |
 
 Two things are checked at run time:
 
 - **An equation is checked each time that it's drawn.** If its answer is off by more than rounding, or is rounded the wrong way, it panics and isn't shown.
 - **A saved day is checked as it's read.** If a figure is out of range, or two stops share an id, the page says so above the verdict, and shows the sample day, or else the last day that the tab could read. The next change saves that, and keeps the unreadable text in the browser's storage as "day.unread".
 
-All that the page draws is only tested, as are reading what she types, the new dog's form, scrolling, saving and undo. A browser that's killed can lose its last minute of saves. The page tests read back the gauges, traces, cards, arithmetic and ledger, and compare them with figures that were worked out separately. model.tests compares every reading and verdict of generated days with a plain model, which uses none of the rules' arithmetic. planner.tests compares the plans for a thousand short days with those of a planner that tries every choice. Speed was measured by hand, in Chromium on a desktop: a plan for 30 dogs shows in about 0.2 seconds, and one for 150 in up to about a second. No plan is worked out while she drags.
+Nothing is proved about reading what she types, the new dog's form, scrolling, saving or Undo. Those are only tested. A browser that's killed can lose its last minute of saves.
+
+The page tests read back the gauges, traces, cards, arithmetic and ledger, and compare them with figures that were worked out separately. model.tests compares every reading and verdict of generated days with a plain model, which uses none of the rules' arithmetic. planner.tests compares the plans for a thousand short days with those of a planner that tries every choice. Speed was measured by hand, in Chromium on a desktop: a plan for 30 dogs shows in about 0.2 seconds, and one for 150 in up to about a second. No plan is worked out while she drags.
 
 ## Stet's parts
 
