@@ -18,6 +18,13 @@ pub fn open_sample_with(rates: [(Rate, Amount)]) -> BrowserTab {
   open_day(day)
 }
 
+pub fn open_desktop() -> BrowserTab {
+  tab = open_blank_tab()
+  tab.resize(1400, 900)
+  tab.visit("/")
+  tab
+}
+
 // Opens the sample day on a touch screen, with the inspector's drawer up.
 pub fn open_phone() -> BrowserTab {
   tab = open_blank_tab()
@@ -35,3 +42,18 @@ pub fn headline(tab: BrowserTab) -> Text { tab.texts(css(".verdict h2")).join(""
 pub fn names(tab: BrowserTab) -> List<Text> { tab.texts(css(".stop strong")) }
 
 pub fn card(name: Str) -> Text { css(".stop strong", text: name) }
+
+// How far a slider's knob is from its left end, when it's this share of the way along.
+pub fn along(tab: BrowserTab, slider: Str, share: F64) -> F64 {
+  8.0 + share * (tab.bounding_box(slider).width - 16.0)
+}
+
+// Presses the mouse at the first of these shares of a slider, and drags it through the rest.
+pub fn drag_through(tab: BrowserTab, slider: Str, shares: [F64]) {
+  for i, share in shares {
+    tab.point_at(slider, along(tab, slider, share), 12.0)
+    if i == 0 { tab.pointer_down() }
+  }
+
+  tab.pointer_up()
+}
