@@ -1,5 +1,5 @@
 import test_tabs { BrowserTab, css }
-import ./helpers { drag_through, headline, open_desktop }
+import ./helpers { along, drag_through, headline, open_desktop }
 
 with test_tabs
 
@@ -27,4 +27,60 @@ test "a click or a drag on a second slider's track is undone alone, and whole" {
   expect figures(tab, ["Sprayer flow", "Giant dog"]) == ["5.5", "180"]
   tab.click("Undo")
   expect figures(tab, ["Sprayer flow", "Giant dog"]) == ["3.5", "180"] and tab.is_disabled("Undo")
+}
+
+// A figure that's `left_typed` is finished by whatever she does next.
+type Way = keys | track_click | mouse_drag | finger_slide | entered | left_typed
+
+// Each way moves a slider of percents to its other half, so that it always makes a change.
+fn adjust(tab: BrowserTab, slider: Str, way: Way) {
+  shown = tab.value("{slider}, typed").to_int() else panic("a percent is whole")
+  (share, typed, keys) = if shown < 130 {
+    (0.8, "170", ["end", "left"])
+  } else {
+    (0.2, "70", ["home", "right"])
+  }
+
+  match way {
+    :keys => for key in keys { tab.press_in(slider, key) }
+    :track_click => drag_through(tab, slider, [share])
+    :mouse_drag => drag_through(tab, slider, [0.6, 0.4, share])
+    :finger_slide => {
+      tab.finger_down(slider, along(tab, slider, 0.5), 12.0)
+      tab.finger_move(slider, along(tab, slider, share), 12.0)
+      tab.finger_up()
+    }
+    :entered => {
+      tab.type("{slider}, typed", typed)
+      tab.press("enter")
+    }
+    :left_typed => tab.type("{slider}, typed", typed)
+  }
+}
+
+test "each Undo takes back one change, whatever came before it on that slider or another" {
+  set_time_limit(120s)
+  first = Way.all[each(0..Way.all.size)]
+  sliders: List<Text> = ["Giant dog", "Muddy dog"]
+  other = sliders[each(0, 1)]
+  tab = open_desktop()
+  var earlier = List<List<Text>>()
+  for second in Way.all {
+    // More keys on one slider, or more typing in its field, go on with the same change.
+    goes_on = (first, second) is (:keys, :keys) | (:left_typed, :entered | :left_typed)
+    if goes_on and other == sliders[0] { continue }
+    for (slider, way) in [(sliders[0], first), (other, second)] {
+      earlier.push(figures(tab, sliders))
+      adjust(tab, slider, way)
+      expect earlier.last() != figures(tab, sliders)
+    }
+  }
+
+  tab.press("tab")
+  for before in reverse earlier {
+    tab.click("Undo")
+    expect figures(tab, sliders) == before
+  }
+
+  expect tab.is_disabled("Undo")
 }
