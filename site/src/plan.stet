@@ -7,16 +7,23 @@ import widgets/toasts
 import ./rules/day { Day, sample_day }
 import ./rules/forecast { count_safe, forecast }
 import ./rules/planner { Plan }
-import ./rules/rates { Amount, Rate }
+import ./rules/rates { Rate }
 import ./rules/refills
 import ./rules/steps { all_steps }
-import ./rules/stops { Dog, Purpose, RinseTime, Wait }
+import ./rules/stops { Dog, Purpose, Wait }
 import ./rules/trouble
 
-var history = History<Day>.new()
+// One drag, click on a track, typed figure or run of keys. All that it sets is undone together.
+pub type Gesture { number: Int }
 
-// Whether a drag has already made its step in the history.
-var is_mid_gesture = false
+// An amount that a slider gives, and the gesture that gave it.
+pub data Setting { amount: Int, gesture: Gesture }
+
+var history = History<Day>.new()
+var gesture_count = 0
+
+// The gesture that made the history's last step, while it may still add to it.
+var open_gesture: Gesture? = none
 
 live store = storage.slot("day", sample_day(), on.outside_change: forget_history())
 
@@ -37,15 +44,19 @@ pub live is_on_sample = @store.found is none
 pub live can_undo = @history.can_undo()
 pub live can_redo = @history.can_redo()
 
-pub fn set_rate(rate: Rate, amount: Amount) { adjust(it => it.set_rate(rate, amount)) }
+pub fn set_rate(rate: Rate, to: Setting) { adjust(to.gesture, it => it.set_rate(rate, to.amount)) }
 
-pub fn set_own_rinse(id: Int, time: RinseTime) { adjust(it => it.set_own_rinse(id, time)) }
+pub fn set_own_rinse(id: Int, to: Setting) {
+  adjust(to.gesture, it => it.set_own_rinse(id, to.amount))
+}
 
 pub fn use_usual_rinse(id: Int) { change(it => it.set_own_rinse(id, none)) }
 
-pub fn set_drive(id: Int, time: Wait) { adjust(it => it.set_drive(id, time)) }
+pub fn set_drive(id: Int, to: Setting) { adjust(to.gesture, it => it.set_drive(id, to.amount)) }
 
-pub fn set_plugged_in(id: Int, time: Wait) { adjust(it => it.set_plugged_in(id, time)) }
+pub fn set_plugged_in(id: Int, to: Setting) {
+  adjust(to.gesture, it => it.set_plugged_in(id, to.amount))
+}
 
 pub fn set_purpose(id: Int, purpose: Purpose) { change(it => it.set_purpose(id, purpose)) }
 
@@ -74,43 +85,41 @@ pub fn remove_stop(id: Int) { change(it => it.remove(id)) }
 
 pub fn move_stop(move: Move<Int>) { change(it => it.reorder(move)) }
 
-// Makes a change that's undone by itself.
-fn change(make_change: pure fn(edit Day)) -> ignorable Bool {
-  end_gesture()
-  is_made = adjust(make_change)
-  end_gesture()
-  is_made
+pub fn new_gesture() -> Gesture {
+  @gesture_count += 1
+  Gesture { number: @gesture_count }
 }
 
-// All the adjustments up to the next `end_gesture` are undone together. This returns false, and
-// changes nothing, if this tab was behind.
-fn adjust(make_change: pure fn(edit Day)) -> ignorable Bool {
+// Makes a change that's undone by itself.
+fn change(make_change: pure fn(edit Day)) -> ignorable Bool { adjust(new_gesture(), make_change) }
+
+// A gesture's adjustments are undone together, unless another change comes between them. This
+// returns false, and changes nothing, if this tab was behind.
+fn adjust(gesture: Gesture, make_change: pure fn(edit Day)) -> ignorable Bool {
   if catch_up() { return false }
 
   before = copy @today
   @store.change(make_change)
-  if @today != before and not @is_mid_gesture {
+  if @today != before and @open_gesture != gesture {
     @history.record(before)
-    @is_mid_gesture = true
+    @open_gesture = gesture
   }
 
   true
 }
 
-pub fn end_gesture() { @is_mid_gesture = false }
-
 pub fn go_back() {
   if catch_up() { return }
   var restored = copy @today
   if @history.undo(edit restored) { @store.set(restored) }
-  end_gesture()
+  @open_gesture = none
 }
 
 pub fn go_forward() {
   if catch_up() { return }
   var restored = copy @today
   if @history.redo(edit restored) { @store.set(restored) }
-  end_gesture()
+  @open_gesture = none
 }
 
 task catch_up_when_shown {
@@ -134,5 +143,5 @@ pub fn catch_up() -> Bool {
 // Once another tab has changed the day, an undo here would erase that tab's work.
 fn forget_history() {
   @history.clear()
-  end_gesture()
+  @open_gesture = none
 }

@@ -42,7 +42,7 @@ view NewDog(on.close) {
         label="Drive from the last stop"
         amount={@drive}
         is_in_form={true}
-        on.set={(@drive, @is_drive_mistyped) = (value, false)}
+        on.set={(@drive, @is_drive_mistyped) = (value.amount, false)}
         on.refuse={@is_drive_mistyped = true}
       />
       <footer>

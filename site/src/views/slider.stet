@@ -1,6 +1,6 @@
 // An amount to drag, or to type exactly.
 import widgets/toasts
-import ../plan
+import ../plan { Gesture, Setting }
 import ../rules/rates { Rate }
 import ../rules/units { Unit }
 import ./typed_field { TypedField }
@@ -19,17 +19,24 @@ pub view Slider(
   high: Int,
   step: Int,
   is_in_form: Bool = false,
-  on.set: Int,
+  on.set: Setting,
   on.refuse,
 ) {
   var landing = Landing.nothing_held
+  var gesture: Gesture? = none
   var mistyped: Text? = none
   live kind = if unit.has_tenths { "a number with at most one decimal" } else { "a whole number" }
   live demand = "has to be {@kind}, from {unit.digits(low)} to {unit.show(high)}."
 
-  fn set(number: Int) {
+  fn set(number: Int, part_of: Gesture) {
     @mistyped = none
-    on.set(number)
+    on.set(Setting { amount: number, gesture: part_of })
+  }
+
+  fn current_gesture() -> Gesture {
+    current = @gesture else plan.new_gesture()
+    @gesture = current
+    current
   }
 
   fn slide_to(number: Int) {
@@ -37,25 +44,24 @@ pub view Slider(
       @landing = :held(number)
     } else {
       @landing = :nothing_held
-      set(number)
+      set(number, current_gesture())
     }
   }
 
   fn let_go() {
-    if @landing is :held(number) { set(number) }
+    if @landing is :held(number) { set(number, current_gesture()) }
     end_gesture()
   }
 
   fn end_gesture() {
     @landing = :nothing_held
-    plan.end_gesture()
+    @gesture = none
   }
 
   fn accept(typed: Str) {
     if unit.parse(typed) is some(number) and low <= number <= high {
       // Another spelling of the same amount is no change, so it gives no dog its own rinse time.
-      if number != amount or @mistyped is not none { set(number) }
-      plan.end_gesture()
+      if number != amount or @mistyped is not none { set(number, plan.new_gesture()) }
     } else {
       if is_in_form { @mistyped = typed } else { toasts.show("{label} {@demand}", kind: :warning) }
       on.refuse()
@@ -83,11 +89,14 @@ pub view Slider(
       max={high}
       step={step}
       value={amount}
-      on.pointerdown={if event.touch or event.pen { @landing = :expected }}
+      on.pointerdown={
+        end_gesture()
+        if event.touch or event.pen { @landing = :expected }
+      }
       on.input={slide_to(value)}
       on.pointerup={let_go()}
       on.pointercancel={end_gesture()}
-      on.blur={plan.end_gesture()}
+      on.blur={@gesture = none}
     />
     if is_in_form {
       <p class="mistake" role="alert">

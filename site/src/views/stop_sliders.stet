@@ -1,5 +1,5 @@
 // The sliders that belong to one stop, and leave her usual figures alone.
-import ../plan
+import ../plan { Setting }
 import ../rules/stops { Stop, longest_rinse, longest_wait }
 import ../rules/units { Unit }
 import ../rules/usage
@@ -46,7 +46,7 @@ pub view PlugSlider(stop: Stop) {
   />
 }
 
-pub view WaitSlider(label: Str, amount: Int, is_in_form: Bool = false, on.set: Int, on.refuse) {
+pub view WaitSlider(label: Str, amount: Int, is_in_form: Bool = false, on.set: Setting, on.refuse) {
   <Slider
     label={label}
     unit={:minutes}
