@@ -26,10 +26,10 @@ pub fn open_desktop() -> BrowserTab {
 }
 
 // Opens the sample day on a touch screen, with the inspector's drawer up.
-pub fn open_phone() -> BrowserTab {
+pub fn open_phone(height: Int = 800) -> BrowserTab {
   tab = open_blank_tab()
   tab.add_touch_screen()
-  tab.resize(390, 800)
+  tab.resize(390, height)
   tab.visit("/")
   tab.tap(css("aside .handle"))
   tab

@@ -1,5 +1,5 @@
 import test_tabs { BrowserTab, css }
-import ../helpers { headline, open_phone }
+import ../helpers { along, headline, open_phone }
 
 with test_tabs
 
@@ -26,6 +26,31 @@ test "scrolling the assumptions with a finger that lands on the sprayer's flow l
   tab.finger_up()
   expect headline(tab) == "Moose is the first dog you couldn't finish"
   expect tab.value("Sprayer flow") == "35"
+}
+
+test "a pinch or a tap on the sprayer's track leaves it alone, and a slide is one step" {
+  set_time_limit(120s)
+  tab = open_phone(height: 844)
+  tab.tap("Assumptions")
+  flow = "Sprayer flow"
+  tab.finger_down(flow, 200.0, 12.0)
+  tab.finger_down(css("aside .contents > .note"), 150.0, 20.0, finger: 2)
+  tab.finger_move(flow, 260.0, 20.0)
+  tab.finger_move(flow, 90.0, -100.0, finger: 2)
+  for finger in [1, 2] { tab.finger_up(finger: finger) }
+  expect tab.value("{flow}, typed") == "3.5"
+
+  tab.finger_down(flow, along(tab, flow, 0.95), 12.0)
+  tab.finger_up()
+  expect Rate.all.filter(rate => tab.value(rate.label) != "{rate.sample}") == []
+  expect tab.is_disabled("Undo")
+
+  tab.finger_down(flow, along(tab, flow, 30.0 / 115.0), 12.0)
+  tab.finger_move(flow, along(tab, flow, 1.0), 12.0)
+  tab.finger_up()
+  expect tab.value("{flow}, typed") == "12.0"
+  tab.tap("Undo")
+  expect tab.value("{flow}, typed") == "3.5" and tab.is_disabled("Undo")
 }
 
 test "a swipe up or down changes nothing, on any kind of slider and wherever it lands" {
