@@ -68,7 +68,7 @@ test "a swipe up or down changes nothing, on any kind of slider and wherever it 
   }
 }
 
-test "any kind of slider follows a finger that moves along it, and goes to one that taps it" {
+test "any kind of slider follows a finger that moves along it" {
   set_time_limit(120s)
   (slider, taps) = sliders[each(0..sliders.size)]
   tab = open_phone_at(taps)
@@ -76,10 +76,61 @@ test "any kind of slider follows a finger that moves along it, and goes to one t
   tab.finger_move(slider, tab.bounding_box(slider).width, 20.0)
   expect tab.value(slider) == tab.attribute(slider, "max")
   expect tab.value("{slider}, typed").replace(".", "") == tab.value(slider)
-  tab.finger_up()
-
-  tab.finger_down(slider, 1.0, 12.0)
+  tab.finger_move(slider, 0.0, 12.0)
   tab.finger_up()
   expect tab.value(slider) == tab.attribute(slider, "min")
   expect tab.value("{slider}, typed") == "0.{tab.value(slider)}"
+}
+
+// The first finger is on the slider's track, and the second on its name or on the track too.
+type Touch = land | move(F64, F64) | lift | other_beside | other_on_track | other_lift | interrupt
+
+// Whatever the fingers do, short of one of them sliding along by itself from start to end.
+const non_slides: List<List<Touch>> = [
+  [:land, :lift],
+  [:land, :move(4.0, 3.0), :lift],
+  [:land, :move(12.0, 0.0), :move(14.0, -70.0), :lift],
+  [:land, :move(60.0, 0.0), :interrupt],
+  [:land, :other_beside, :move(60.0, 0.0), :lift, :other_lift],
+  [:land, :other_beside, :other_lift, :move(60.0, 0.0), :lift],
+  [:other_beside, :land, :move(60.0, 0.0), :other_lift, :move(80.0, 0.0), :lift],
+  [:land, :other_on_track, :move(60.0, 0.0), :other_lift, :move(80.0, 0.0), :lift],
+  [:land, :move(30.0, 0.0), :other_beside, :move(60.0, 0.0), :lift, :other_lift],
+]
+
+fn touch(tab: BrowserTab, slider: Str, touches: [Touch]) {
+  name = css(`.slider:has([aria-label="` + slider + `"]) .name`)
+  for it in touches {
+    match it {
+      :land => tab.finger_down(slider, 150.0, 12.0)
+      :move(across, down) => tab.finger_move(slider, 150.0 + across, 12.0 + down)
+      :lift => tab.finger_up()
+      :other_beside => tab.finger_down(name, 5.0, 2.0, finger: 2)
+      :other_on_track => tab.finger_down(slider, 60.0, 12.0, finger: 2)
+      :other_lift => tab.finger_up(finger: 2)
+      :interrupt => tab.cancel_touch()
+    }
+  }
+}
+
+test "no touch but one finger's slide changes any kind of slider, or what Undo and Redo would do" {
+  set_time_limit(120s)
+  (slider, taps) = sliders[each(0..sliders.size)]
+  tab = open_phone()
+  tab.type("Sprayer flow", "20")
+  tab.tap("Undo")
+  for target in taps { tab.tap(target) }
+  before = state(tab, slider)
+  for touches in non_slides {
+    touch(tab, slider, touches)
+    expect (touches, state(tab, slider)) == (touches, before)
+  }
+}
+
+fn state(tab: BrowserTab, slider: Str) -> (List<Text>, List<Text?>, Text?) {
+  (
+    [tab.value(slider), tab.value("{slider}, typed")],
+    ["Undo", "Redo"].map(name => tab.attribute(css("[aria-label={name}]"), "disabled")),
+    tab.stored(:local, "day"),
+  )
 }
