@@ -11,7 +11,7 @@ A page that tells a mobile groomer whether her fresh water, waste tank and batte
 
 - **Enter the round** with "Add a dog". Select a card to change it, or to see the three sums behind its verdict. Drag the cards to reorder them.
 - **Select any point** on a trace, or move along with the arrow keys. The gauges read at that point, and its arithmetic opens, down to the coat's rinse minutes and the sprayer's flow.
-- **Drag any assumption,** or type it, and watch the first dog you couldn't finish change. What you type counts once you press Enter, touch something else or leave the page. Scrolling past a slider with a finger leaves it alone.
+- **Drag any assumption,** or type it, and watch the first dog you couldn't finish change. What you type counts once you press Enter, touch something else or leave the page.
 - **Try a refill** with the drop between two cards, which says how many dogs would then be safe. A refill stop can fill the water, empty the waste and plug in.
 - **Mark where you can't stop** by selecting a dog's card and switching on "No stop before this dog". That gap shows as closed, and neither the suggestion nor the plan uses it. The mark moves with its dog, and changes no reading or verdict.
 - **"Plan my stops"** is offered while any dog is unsafe. It works out the stops and plug-in minutes for the whole day. Looking changes nothing. "Use this plan" makes all of its changes, and one Undo takes them all back.
@@ -20,6 +20,13 @@ A page that tells a mobile groomer whether her fresh water, waste tank and batte
 - A tab that slept through another tab's changes catches up when it's shown or used, and says so. If it only finds out as you make a change, that change isn't made.
 
 The sample round and its rates are made up. Put in your own figures before you rely on it.
+
+## What a press does
+
+Scrolling, zooming and looking never change the day. A press changes only what she pressed. One Undo takes back exactly one change, whole.
+
+- **A finger or a pen moves a slider only by sliding along it,** more than 15 px, with no other finger down. A tap on a track, or near one, does nothing, though a mouse's click on a track moves it. A slide is taken back if a second finger joins it, or the browser interrupts it.
+- **Each drag, click on a track, typed figure, or run of keys on one slider is one step to undo,** whatever came before it. A run of keys ends when the slider is pressed or loses the focus, or at any other change.
 
 ## How the stops are planned
 

@@ -22,8 +22,10 @@ pub data Setting { amount: Int, gesture: Gesture }
 var history = History<Day>.new()
 var gesture_count = 0
 
-// The gesture that made the history's last step, while it may still add to it.
-var open_gesture: Gesture? = none
+// The latest change stays out of the history while its gesture may add to it, or take it back.
+data OpenStep { gesture: Gesture, before: Day }
+
+var open_step: OpenStep? = none
 
 live store = storage.slot("day", sample_day(), on.outside_change: forget_history())
 
@@ -41,8 +43,8 @@ pub live best_refill = refills.best(@refill_trials, @safe_count)
 pub live is_unreadable = @store.is_unreadable
 pub live is_on_sample = @store.found is none
 
-pub live can_undo = @history.can_undo()
-pub live can_redo = @history.can_redo()
+pub live can_undo = @open_step is not none or @history.can_undo()
+pub live can_redo = @open_step is none and @history.can_redo()
 
 pub fn set_rate(rate: Rate, to: Setting) { adjust(to.gesture, it => it.set_rate(rate, to.amount)) }
 
@@ -100,26 +102,36 @@ fn adjust(gesture: Gesture, make_change: pure fn(edit Day)) -> ignorable Bool {
 
   before = copy @today
   @store.change(make_change)
-  if @today != before and @open_gesture != gesture {
-    @history.record(before)
-    @open_gesture = gesture
+  if @today != before and @open_step?.gesture != gesture {
+    close_step()
+    @open_step = OpenStep { gesture, before }
   }
 
   true
 }
 
+fn close_step() {
+  if @open_step.take() is some(step) { @history.record(step.before) }
+}
+
+// Leaves the day, Undo and Redo as if this gesture had never been made.
+pub fn take_back(gesture: Gesture) {
+  if catch_up() or @open_step?.gesture != gesture { return }
+  if @open_step.take() is some(step) { @store.set(step.before) }
+}
+
 pub fn go_back() {
   if catch_up() { return }
+  close_step()
   var restored = copy @today
   if @history.undo(edit restored) { @store.set(restored) }
-  @open_gesture = none
 }
 
 pub fn go_forward() {
   if catch_up() { return }
+  close_step()
   var restored = copy @today
   if @history.redo(edit restored) { @store.set(restored) }
-  @open_gesture = none
 }
 
 task catch_up_when_shown {
@@ -143,5 +155,5 @@ pub fn catch_up() -> Bool {
 // Once another tab has changed the day, an undo here would erase that tab's work.
 fn forget_history() {
   @history.clear()
-  @open_gesture = none
+  @open_step = none
 }

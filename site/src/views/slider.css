@@ -23,6 +23,7 @@
   min-height: 0;
   margin: 0;
   cursor: ew-resize;
+  touch-action: pan-y pinch-zoom;
 }
 
 /* This comes and goes as a button is pressed. It always has its room, or the press would miss. */

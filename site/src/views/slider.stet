@@ -1,13 +1,11 @@
 // An amount to drag, or to type exactly.
 import widgets/toasts
 import ../plan { Gesture, Setting }
+import ../presses
 import ../rules/rates { Rate }
 import ../rules/units { Unit }
+import ./sliding
 import ./typed_field { TypedField }
-
-// The browser moves a slider to a finger as soon as it lands, though she may only be scrolling. So
-// that first amount is held until the finger slides along or lifts, and a scroll drops it.
-type Landing = nothing_held | expected | held(Int)
 
 // A typed figure that's refused gives way to the amount that's still in force. In a form, none is
 // in force yet, so what she typed stays, with the reason, until she gives a good one.
@@ -22,9 +20,14 @@ pub view Slider(
   on.set: Setting,
   on.refuse,
 ) {
-  var landing = Landing.nothing_held
   var gesture: Gesture? = none
   var mistyped: Text? = none
+  var before_slide: (Int, Text?) = (amount, none)
+  live finger = sliding.slide(
+    on.start: @before_slide = (amount, @mistyped),
+    on.slide: slide_to(value),
+    on.take_back: take_back(),
+  )
   live kind = if unit.has_tenths { "a number with at most one decimal" } else { "a whole number" }
   live demand = "has to be {@kind}, from {unit.digits(low)} to {unit.show(high)}."
 
@@ -39,23 +42,20 @@ pub view Slider(
     current
   }
 
-  fn slide_to(number: Int) {
-    if @landing == :expected {
-      @landing = :held(number)
+  fn slide_to(share: F64) {
+    notches = (high - low) / step
+    number = low + step * (share * F64(notches)).round().to_int_clamped(0, notches)
+    if number != amount { set(number, current_gesture()) }
+  }
+
+  fn take_back() {
+    if is_in_form {
+      set(@before_slide.0, current_gesture())
+      @mistyped = @before_slide.1
+      if @mistyped is not none { on.refuse() }
     } else {
-      @landing = :nothing_held
-      set(number, current_gesture())
+      plan.take_back(current_gesture())
     }
-  }
-
-  fn let_go() {
-    if @landing is :held(number) { set(number, current_gesture()) }
-    end_gesture()
-  }
-
-  fn end_gesture() {
-    @landing = :nothing_held
-    @gesture = none
   }
 
   fn accept(typed: Str) {
@@ -89,13 +89,18 @@ pub view Slider(
       max={high}
       step={step}
       value={amount}
+      // The browser would move the slider to any touch, so a finger goes by `sliding` instead.
+      on.input={if not presses.is_touching { set(value, current_gesture()) }}
       on.pointerdown={
-        end_gesture()
-        if event.touch or event.pen { @landing = :expected }
+        @gesture = none
+        @finger.land(event)
       }
-      on.input={slide_to(value)}
-      on.pointerup={let_go()}
-      on.pointercancel={end_gesture()}
+      on.pointermove={@finger.follow(event)}
+      on.pointerup={
+        @finger.lift()
+        @gesture = none
+      }
+      on.pointercancel={@finger.cancel()}
       on.blur={@gesture = none}
     />
     if is_in_form {

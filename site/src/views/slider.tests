@@ -96,6 +96,7 @@ const non_slides: List<List<Touch>> = [
   [:other_beside, :land, :move(60.0, 0.0), :other_lift, :move(80.0, 0.0), :lift],
   [:land, :other_on_track, :move(60.0, 0.0), :other_lift, :move(80.0, 0.0), :lift],
   [:land, :move(30.0, 0.0), :other_beside, :move(60.0, 0.0), :lift, :other_lift],
+  [:land, :move(30.0, 0.0), :other_on_track, :lift, :other_lift],
 ]
 
 fn touch(tab: BrowserTab, slider: Str, touches: [Touch]) {
@@ -133,4 +134,13 @@ fn state(tab: BrowserTab, slider: Str) -> (List<Text>, List<Text?>, Text?) {
     ["Undo", "Redo"].map(name => tab.attribute(css("[aria-label={name}]"), "disabled")),
     tab.stored(:local, "day"),
   )
+}
+
+test "a pinch on the new dog's drive doesn't put right a figure that she mistyped" {
+  tab = open_phone_at(["Add a dog"])
+  drive = "Drive from the last stop"
+  tab.type("{drive}, typed", "2x")
+  touch(tab, drive, [:land, :move(30.0, 0.0), :other_beside, :lift, :other_lift])
+  tab.tap("Add to the round")
+  expect tab.value("{drive}, typed") == "2x" and tab.has_text(css("dialog"), "has to be")
 }
