@@ -1,5 +1,5 @@
-import test_tabs { css, open_tab }
-import ../helpers { card, gauges, headline, names, open_day, open_sample_with }
+import test_tabs { css, open_tab, wait }
+import ../helpers { card, gauges, headline, names, open_day, open_phone, open_sample_with }
 import ../rules/day { sample_day }
 
 with test_tabs
@@ -46,6 +46,24 @@ test "dragging a dog to the front changes who's left out" {
   tab.drag(card("Moose"), card("Biscuit"))
   expect names(tab) == ["Moose", "Biscuit", "Juno", "Pickle", "Olive", "Willow"]
   expect headline(tab) == "Juno is the first dog you couldn't finish"
+}
+
+test "one finger drags a card, but a pinch leaves the round alone, wherever on a card it begins" {
+  set_time_limit(120s)
+  tab = open_phone()
+  tab.tap(css("aside .handle"))
+  start = each("Move Moose", card("Moose"))
+  for is_pinch in [true, false] {
+    tab.finger_down(start, 8.0, 8.0)
+    wait(1s)
+    if is_pinch { tab.finger_down(css(".verdict h2"), 10.0, 10.0, finger: 2) }
+    tab.finger_move(start, 130.0, 8.0)
+    tab.finger_up()
+    if is_pinch { tab.finger_up(finger: 2) }
+    expect names(tab)[3] == if is_pinch { "Moose" } else { "Olive" }
+    expect tab.is_disabled("Undo") == is_pinch
+    wait(1s)
+  }
 }
 
 test "running out is red, and needing the reserve is amber" {
