@@ -5,7 +5,7 @@ import browser
 var contacts = Map<Int, Text>()
 var is_mouse = true
 
-// Whether a finger or a pen has come down beside another finger, as in a pinch.
+// This is true from when a second finger or a pen comes down, as in a pinch, until they've all gone.
 pub var is_crowded = false
 
 // Whether what the browser is doing now is for a finger or a pen, and not a mouse or a key.
@@ -19,8 +19,8 @@ task listen {
   // Touch events go on after a pointer is canceled, and a tap's mouse events come after it lifts.
   window.on_touchstart(_ => @is_touching = true, capture: true, passive: true)
   window.on_touchmove(_ => @is_touching = true, capture: true, passive: true)
-  window.on_touchend(_ => @is_touching = false, capture: true, passive: true)
-  window.on_touchcancel(_ => @is_touching = false, capture: true, passive: true)
+  window.on_touchend(event => end_touch(event), capture: true, passive: true)
+  window.on_touchcancel(event => end_touch(event), capture: true, passive: true)
   window.on_mousedown(_ => @is_touching = not @is_mouse, capture: true)
   window.on_mouseup(_ => @is_touching = false, capture: true)
 
@@ -37,4 +37,9 @@ fn begin(event: browser.PointerEvent) {
 fn end(event: browser.PointerEvent) {
   _ = @contacts.swap_remove(event.pointer_id)
   @is_touching = false
+}
+
+fn end_touch(event: TouchEvent) {
+  @is_touching = false
+  if event.touches.is_empty() { @is_crowded = false }
 }

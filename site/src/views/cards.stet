@@ -2,6 +2,7 @@
 import icons { Icon }
 import extra/sortable { Sortable }
 import ../plan
+import ../presses
 import ../rules/stops { Dog, Refill, Stop }
 import ../rules/trouble { trouble_at }
 import ../rules/units { Unit }
@@ -17,7 +18,7 @@ pub view Cards() {
       name={visit => visit.stop.name()}
       label="Stops"
       flow={:across}
-      on.move={plan.move_stop(value)}
+      on.move={if not presses.is_crowded { plan.move_stop(value) }}
     >
       view row(visit) {
         match visit.stop.purpose {
