@@ -1,7 +1,7 @@
 #!/usr/bin/env python3
 """Tries the gestures that a page test can't make, on the built site in Chromium.
 
-A page test's list never glides, and it has no pen.
+A page test's list never glides, it has no pen, and it never taps one place twice in half a second.
 """
 import fcntl
 import functools
@@ -110,6 +110,13 @@ class Phone:
         self.tap_at(self.place(name), time.time())
         self.settle()
 
+    def double_tap(self, name, gap, share=0.5, drift=0):
+        (x, y), start = self.place(name, share), time.time()
+        self.tap_at((x, y), start)
+        time.sleep(gap)
+        self.tap_at((x + drift, y), start + 0.03 + gap)
+        self.settle()
+
     def draw_with_pen(self, *places):
         moves = [("Moved", place) for place in places[1:]]
         for kind, (x, y) in [("Pressed", places[0]), *moves, ("Released", places[-1])]:
@@ -155,9 +162,25 @@ def a_pen_moves_a_slider_only_by_sliding_along_it(phone):
     assert phone.read("Sprayer flow, typed", "value") == "3.5" and phone.read("Undo", "disabled")
 
 
+def a_double_tap_on_the_drawer_only_opens_it(phone):
+    phone.double_tap(".handle", 0.1)
+    assert phone.read("Moose's rinse time, typed", "value") == "16.2" and phone.is_untouched()
+
+
+def a_double_tap_adds_one_dog_as_she_entered_it(phone):
+    for gap in [0.1, 0.15, 0.2, 0.25, 0.3]:
+        phone.visit_afresh()
+        phone.tap("Add a dog")
+        phone.double_tap("Add to the round", gap)
+        traits = phone.read(".cards li:nth-child(7):last-child .traits", "innerText")
+        assert traits == "Medium, tidy\nsmooth coat", (gap, traits)
+
+
 TESTS = [
     touching_a_gliding_list_changes_nothing,
     a_pen_moves_a_slider_only_by_sliding_along_it,
+    a_double_tap_on_the_drawer_only_opens_it,
+    a_double_tap_adds_one_dog_as_she_entered_it,
 ]
 
 

@@ -5,7 +5,8 @@ import browser
 var contacts = Map<Int, Text>()
 var is_mouse = true
 
-// This is true from when a second finger or a pen comes down, as in a pinch, until they've all gone.
+// This is true from when a second finger or a pen comes down, as in a pinch, until they've all
+// gone.
 pub var is_crowded = false
 
 // Whether what the browser is doing now is for a finger or a pen, and not a mouse or a key.
