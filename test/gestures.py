@@ -41,7 +41,7 @@ class Phone:
         for end in [its_input, its_output, *ends]:
             os.close(end)
         self.commands, self.replies = commands, replies
-        self.unread, self.count, self.session = b"", 0, {}
+        self.unread, self.count, self.context, self.session = b"", 0, None, {}
 
     def call(self, method, **params):
         self.count += 1
@@ -60,8 +60,10 @@ class Phone:
 
     def visit_afresh(self):
         self.session = {}
-        context = self.call("Target.createBrowserContext")
-        tab = self.call("Target.createTarget", url="about:blank", **context)
+        if self.context:
+            self.call("Target.disposeBrowserContext", **self.context)
+        self.context = self.call("Target.createBrowserContext")
+        tab = self.call("Target.createTarget", url="about:blank", **self.context)
         self.session = self.call("Target.attachToTarget", flatten=True, **tab)
         self.call("Emulation.setDeviceMetricsOverride",
                   width=390, height=844, deviceScaleFactor=1, mobile=True)
@@ -110,8 +112,8 @@ class Phone:
         self.tap_at(self.place(name), time.time())
         self.settle()
 
-    def double_tap(self, name, gap, share=0.5, drift=0):
-        (x, y), start = self.place(name, share), time.time()
+    def double_tap(self, name, gap, drift=0):
+        (x, y), start = self.place(name), time.time()
         self.tap_at((x, y), start)
         time.sleep(gap)
         self.tap_at((x + drift, y), start + 0.03 + gap)
@@ -176,11 +178,32 @@ def a_double_tap_adds_one_dog_as_she_entered_it(phone):
         assert traits == "Medium, tidy\nsmooth coat", (gap, traits)
 
 
+def a_double_tap_does_just_what_its_first_half_does(phone):
+    for steps, control in [
+        ([], ".handle"),
+        ([".handle"], ".handle"),
+        (["Add a dog"], "Cancel"),
+        (["Plan my stops"], "Use this plan"),
+    ]:
+        results = []
+        for is_double in [False, True]:
+            phone.visit_afresh()
+            for step in steps:
+                phone.tap(step)
+            if is_double:
+                phone.double_tap(control, 0.4, drift=25)
+            else:
+                phone.tap(control)
+            results.append((phone.read("body", "textContent"), phone.evaluate("localStorage.day")))
+        assert results[0] == results[1], (steps, control)
+
+
 TESTS = [
     touching_a_gliding_list_changes_nothing,
     a_pen_moves_a_slider_only_by_sliding_along_it,
     a_double_tap_on_the_drawer_only_opens_it,
     a_double_tap_adds_one_dog_as_she_entered_it,
+    a_double_tap_does_just_what_its_first_half_does,
 ]
 
 

@@ -1,4 +1,4 @@
-import test_tabs { BrowserTab, css }
+import test_tabs { BrowserTab, css, open_blank_tab }
 import ./helpers { card, open_desktop }
 
 with test_tabs
@@ -20,4 +20,47 @@ test "a double click on a dog's wash opens its arithmetic, and leaves the dirt's
   expect tab.texts(css("aside h2")) == ["{dog} · Wash"]
   expect tab.value("{dirt} dog, typed") == percent
   expect outcome(tab, 3) == "Don't start" and tab.is_disabled("Undo")
+}
+
+// Controls that put something else under the pointer: the window's width, the clicks that lead to
+// the control, and then the control.
+const shifting: List<(Int, List<Text>, Text)> = [
+  (1400, ["This stop"], wash_link),
+  (1400, ["This stop"], css(".sum[data-resource=fresh] .link", text: "Rinse")),
+  (1400, ["This stop"], "Fresh water on arrival"),
+  (1400, ["Start over"], "Go back to the sample round"),
+  (1400, [], css(".suggestion")),
+  (390, [], css("aside .handle")),
+  (390, [], "Fresh water at Moose · Rinse"),
+  (390, ["Add a dog"], "Add to the round"),
+  (390, ["Add a dog"], "Cancel"),
+  (390, ["Plan my stops"], "Use this plan"),
+]
+
+test "a double click does just what its first half does, whatever comes under the pointer" {
+  set_time_limit(120s)
+  (width, steps, control) = shifting[each(0..shifting.size)]
+  share = each(0.2, 0.8)
+  var results = List<(Text, Text?)>()
+  for is_double in [false, true] {
+    tab = open_blank_tab(browser: "{is_double}")
+    tab.resize(width, 844)
+    tab.visit("/")
+    for step in steps { tab.click(step) }
+    box = tab.bounding_box(control)
+    tab.point_at(control, share * box.width, share * box.height)
+    if is_double { tab.double_click(control) } else { tab.click(control) }
+
+    // A trace shows its figure under the pointer.
+    tab.hover(css("h1"))
+    results.push((tab.screen(), tab.stored(:local, "day")))
+  }
+
+  expect results[0] == results[1]
+}
+
+test "both halves of a double click count on a control that stays" {
+  tab = open_desktop()
+  tab.double_click("Previous step")
+  expect tab.texts(css("aside h2")) == ["Moose · Drive"]
 }
