@@ -26,6 +26,7 @@ The sample round and its rates are made up. Put in your own figures before you r
 Scrolling, zooming and looking never change the day. A press changes only what she pressed. One Undo takes back exactly one change, whole.
 
 - **A finger or a pen moves a slider only by sliding along it,** more than 15 px, with no other finger down. A tap on a track, or near one, does nothing, though a mouse's click on a track moves it. A slide is taken back if a second finger joins it, or the browser interrupts it. A card that's dragged goes back too if a second finger comes down.
+- **The second half of a double click or tap acts only on the control that the first half pressed.** On anything else it does nothing, and nor does a third. A click is *double* when the browser counts it so, which follows her system's setting. A tap by finger or pen is double when it lands within half a second and 30 px of where the last one lifted.
 - **Each drag, click on a track, typed figure, or run of keys on one slider is one step to undo,** whatever came before it. A run of keys ends when the slider is pressed or loses the focus, or at any other change.
 
 ## How the stops are planned

@@ -21,7 +21,7 @@ pub view RefillGaps() {
         style.left="{across(trial.position)}%"
         aria-label="Try a refill before {next_dog(trial)}{caveat}"
         data-tip="A refill here makes {outcome(trial)}{caveat}"
-        on.click={try_refill(trial, event)}
+        on.click={try_refill(trial)}
       >
         <Icon name={icons.droplet}/>
         "{trial.safe_dogs}/{plan.dog_count}"
@@ -48,7 +48,7 @@ fn across(position: Size) -> F64 { 100.0 * F64(position) / F64(plan.today.stops.
 pub view Suggestion() {
   trial = plan.best_refill else return
 
-  <button class="suggestion" on.click={try_refill(trial, event)}>
+  <button class="suggestion" data-offer={trial.position} on.click={try_refill(trial)}>
     <Icon name={icons.droplets}/>
     <span>
       <strong>"Refill before {next_dog(trial)}"</strong><small>"makes {outcome(trial)}"</small>
@@ -68,8 +68,6 @@ fn warning(trial: Trial) -> Text? {
   describe_loss(trial.lost.map(at => plan.today.stops[at].name()))
 }
 
-fn try_refill(trial: Trial, click: PointerEvent) {
-  // The buttons shift once a stop is added, so a double click would add a second one elsewhere.
-  if click.click_count > 1 { return }
+fn try_refill(trial: Trial) {
   if plan.add_refill(trial.position) is some(id) { selection.select_stop(id) }
 }
