@@ -1,5 +1,5 @@
 import test_tabs { BrowserTab, css, open_blank_tab }
-import ./helpers { card, open_desktop }
+import ./helpers { card, names, open_desktop, open_phone }
 
 with test_tabs
 
@@ -63,4 +63,86 @@ test "both halves of a double click count on a control that stays" {
   tab = open_desktop()
   tab.double_click("Previous step")
   expect tab.texts(css("aside h2")) == ["Moose · Drive"]
+}
+
+test "a tap on the hint finishes a typed rinse time, and does nothing else" {
+  set_time_limit(120s)
+  tab = open_phone(height: 844)
+  tab.tap(card("Juno"))
+  rinse = "Juno's rinse time, typed"
+  for x in [20.0, 130.0, 180.0, 260.0, 320.0] {
+    tab.type(rinse, "25")
+    tab.finger_down(css(".own-rinse .note"), x, 9.0)
+    tab.finger_up()
+    expect tab.value(rinse) == "25.0" and outcome(tab, 1) == "Don't start"
+    expect tab.has_text(css(".verdict"), "you need 1.4 L more water.")
+    expect not tab.is_focused(rinse)
+    tab.tap("Undo")
+    expect tab.value(rinse) == "10.5" and tab.is_disabled("Undo")
+  }
+}
+
+type Device = phone | desktop
+
+fn Device.open(self) -> BrowserTab {
+  if self == :phone { open_phone(height: 844) } else { open_desktop() }
+}
+
+fn Device.press(self, tab: BrowserTab, target: Str) {
+  if self == :phone { tab.tap(target) } else { tab.click(target) }
+}
+
+fn Device.open_assumptions(self) -> BrowserTab {
+  tab = @open()
+  @press(tab, "Assumptions")
+  tab
+}
+
+fn planned(tab: BrowserTab) -> List<Text> { tab.texts(css(".stop-plan :is(.summary strong, li)")) }
+
+test "'Plan my stops' opens the plan, though the figure that it finishes puts a refill there" {
+  set_time_limit(120s)
+  device = each(Device.phone, Device.desktop)
+  tab = device.open_assumptions()
+  tab.type("Dryer power, typed", "4000")
+  tab.press("enter")
+  expect tab.count(css(".suggestion")) == 0
+  tab.type("Dryer power, typed", "1500")
+  device.press(tab, "Plan my stops")
+  expect names(tab).size == 6
+  expect planned(tab)
+    == ["6 of 6 dogs safe", "0 minutes", "New stop before Moose needed for Moose 0 min"]
+  device.press(tab, "Close")
+  expect tab.value("Dryer power, typed") == "1500"
+}
+
+test "'Plan my stops' plans for the flow that it finishes" {
+  set_time_limit(120s)
+  tab = Device.phone.open_assumptions()
+  tab.type("Sprayer flow, typed", "5.5")
+  tab.tap("Plan my stops")
+  expect planned(tab)
+    == ["5 of 6 dogs safe", "0 minutes", "New stop before Pickle needed for Pickle 0 min"]
+}
+
+test "a press on a button that the figure takes away only finishes the figure" {
+  set_time_limit(120s)
+  tab = Device.phone.open_assumptions()
+  tab.type("Sprayer flow, typed", "2")
+  tab.tap("Plan my stops")
+  expect tab.value("Sprayer flow, typed") == "2.0" and tab.count(css("dialog")) == 0
+  expect tab.texts(css(".outcome")) == List.filled(6, "Safe to start")
+  expect tab.has_text(css(".moment"), "Moose · Rinse")
+  tab.tap("Undo")
+  expect tab.value("Sprayer flow, typed") == "3.5" and tab.is_disabled("Undo")
+}
+
+test "a press on a suggestion that the figure changes only finishes the figure" {
+  set_time_limit(120s)
+  device = each(Device.phone, Device.desktop)
+  tab = device.open_assumptions()
+  tab.type("Sprayer flow, typed", "5.5")
+  device.press(tab, css(".suggestion", showing: "Refill before Moose"))
+  expect names(tab).size == 6 and tab.value("Sprayer flow, typed") == "5.5"
+  expect tab.texts(css(".suggestion strong")) == ["Refill before Pickle"]
 }
