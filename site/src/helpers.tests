@@ -18,16 +18,16 @@ pub fn open_sample_with(rates: [(Rate, Amount)]) -> BrowserTab {
   open_day(day)
 }
 
-pub fn open_desktop() -> BrowserTab {
-  tab = open_blank_tab()
+pub fn open_desktop(browser: Str = "tab") -> BrowserTab {
+  tab = open_blank_tab(browser: browser)
   tab.resize(1400, 900)
   tab.visit("/")
   tab
 }
 
 // Opens the sample day on a touch screen, with the inspector's drawer up.
-pub fn open_phone(height: Int = 800) -> BrowserTab {
-  tab = open_blank_tab()
+pub fn open_phone(height: Int = 800, browser: Str = "tab") -> BrowserTab {
+  tab = open_blank_tab(browser: browser)
   tab.add_touch_screen()
   tab.resize(390, height)
   tab.visit("/")

@@ -1,4 +1,4 @@
-import test_tabs { BrowserTab, css, open_blank_tab }
+import test_tabs { BrowserTab, css, in_row, open_blank_tab }
 import ./helpers { card, names, open_desktop, open_phone }
 
 with test_tabs
@@ -20,6 +20,12 @@ test "a double click on a dog's wash opens its arithmetic, and leaves the dirt's
   expect tab.texts(css("aside h2")) == ["{dog} · Wash"]
   expect tab.value("{dirt} dog, typed") == percent
   expect outcome(tab, 3) == "Don't start" and tab.is_disabled("Undo")
+}
+
+fn shown_and_saved(tab: BrowserTab) -> (Text, Text?) {
+  // A trace shows its figure under the pointer.
+  tab.hover(css("h1"))
+  (tab.screen(), tab.stored(:local, "day"))
 }
 
 // Controls that put something else under the pointer: the window's width, the clicks that lead to
@@ -50,10 +56,7 @@ test "a double click does just what its first half does, whatever comes under th
     box = tab.bounding_box(control)
     tab.point_at(control, share * box.width, share * box.height)
     if is_double { tab.double_click(control) } else { tab.click(control) }
-
-    // A trace shows its figure under the pointer.
-    tab.hover(css("h1"))
-    results.push((tab.screen(), tab.stored(:local, "day")))
+    results.push(shown_and_saved(tab))
   }
 
   expect results[0] == results[1]
@@ -84,8 +87,12 @@ test "a tap on the hint finishes a typed rinse time, and does nothing else" {
 
 type Device = phone | desktop
 
-fn Device.open(self) -> BrowserTab {
-  if self == :phone { open_phone(height: 844) } else { open_desktop() }
+fn Device.open(self, browser: Str = "tab") -> BrowserTab {
+  if self == :phone {
+    open_phone(height: 844, browser: browser)
+  } else {
+    open_desktop(browser: browser)
+  }
 }
 
 fn Device.press(self, tab: BrowserTab, target: Str) {
@@ -145,4 +152,63 @@ test "a press on a suggestion that the figure changes only finishes the figure" 
   device.press(tab, css(".suggestion", showing: "Refill before Moose"))
   expect names(tab).size == 6 and tab.value("Sprayer flow, typed") == "5.5"
   expect tab.texts(css(".suggestion strong")) == ["Refill before Pickle"]
+}
+
+// A flow to type, a control to press, and whether that still offers the same once the flow counts.
+// A flow of 2 makes every dog safe, which shrinks the verdict and takes out the skipped steps.
+const finishes: List<(Text, Text, Bool)> = [
+  ("2", card("Olive"), true),
+  ("2", "Try a refill before Olive", true),
+  ("2", css(".percent-switch"), true),
+  ("2", in_row("Olive · Rinse", css(".reading[data-resource=fresh]")), true),
+  ("2", "Start over", true),
+  ("3.4", css(".suggestion"), true),
+  ("2", css(".suggestion"), false),
+  ("2", "Fresh water at Moose · Skipped", false),
+  ("2", "Undo", false),
+]
+
+test "a press that finishes a figure is the same as Enter, and then a press on that control" {
+  set_time_limit(120s)
+  (flow, control, acts) = finishes[each(0..finishes.size)]
+  device = each(Device.phone, Device.desktop)
+  var results = List<(Text, Text?)>()
+  for has_entered in [true, false] {
+    tab = device.open(browser: "{has_entered}")
+    tab.type("Sprayer flow, typed", flow)
+    if has_entered { tab.press("enter") }
+    if acts or not has_entered { device.press(tab, control) }
+    results.push(shown_and_saved(tab))
+  }
+
+  expect results[0] == results[1]
+}
+
+test "a dog that she has just renamed is still the one that its button removes" {
+  tab = open_desktop()
+  tab.click("This stop")
+  tab.type("Dog's name", "Bear")
+  tab.click("Remove Moose")
+  expect names(tab) == ["Biscuit", "Juno", "Pickle", "Olive", "Willow"]
+  tab.click("Undo")
+  expect names(tab)[3] == "Bear"
+}
+
+test "'Use the usual' does nothing if the figure that it finishes changes the usual time" {
+  tab = open_desktop()
+  tab.type("Moose's rinse time", "30")
+  tab.type("Double coat rinse, typed", "5")
+  tab.click("Use the usual 16.2 min")
+  expect tab.value("Moose's rinse time, typed") == "3.0"
+    and tab.is_visible("Use the usual 13.5 min")
+}
+
+test "a mouse that leaves a button before it's let go only finishes the figure" {
+  tab = Device.desktop.open_assumptions()
+  tab.type("Sprayer flow, typed", "5.5")
+  tab.hover("Plan my stops")
+  tab.pointer_down()
+  tab.point_at("Plan my stops", -200.0, 10.0)
+  tab.pointer_up()
+  expect tab.count(css("dialog")) == 0 and tab.texts(css(".score strong")) == ["2/6"]
 }
