@@ -27,6 +27,7 @@ Scrolling, zooming and looking never change the day. A press changes only what s
 
 - **A finger or a pen moves a slider only by sliding along it,** more than 15 px, with no other finger down. A tap on a track, or near one, does nothing, though a mouse's click on a track moves it. A slide is taken back if a second finger joins it, or the browser interrupts it. A card that's dragged goes back too if a second finger comes down.
 - **The second half of a double click or tap acts only on the control that the first half pressed.** On anything else it does nothing, and nor does a third. A click is *double* when the browser counts it so, which follows her system's setting. A tap by finger or pen is double when it lands within half a second and 30 px of where the last one lifted.
+- **When a press finishes a typed figure, the figure counts, and the press then acts on the control that she pressed,** even if that has moved. It never acts on one that has just come there. It only finishes the figure if its control has gone, was disabled, or now offers something else: a refill in another gap, or another usual rinse time. A refill in the same gap is the same offer, even if its count or its warning has changed.
 - **Each drag, click on a track, typed figure, or run of keys on one slider is one step to undo,** whatever came before it. A run of keys ends when the slider is pressed or loses the focus, or at any other change.
 
 ## How the stops are planned

@@ -1,22 +1,32 @@
 // Follows her presses, wherever they are on the page, and keeps each to the control that she meant.
 import browser
 
+// A tap can wander this many pixels.
+pub const wobble = 15.0
+
 // A tap is the second half of a double tap if it comes this soon after the last one, and this near.
 // For a mouse, the browser counts the clicks.
 const double_tap_ms = 500.0
 const double_tap_pixels = 30.0
 
 // If what an element does can change while it stays on the page, it says what in `data-offer`.
-data Control { element: Element, offer: Text? }
+data Control { element: HTMLElement, offer: Text?, is_disabled: Bool }
 
-// A press that `is_confined` reaches no control but its own, if it has one.
-data Press { control: Control?, is_confined: Bool = false }
+// Which controls hear the rest of a press.
+type Reach = any_control | its_own | nothing
 
-data Lift { x: F64, y: F64, time: F64 }
+// `box` is where the control was as the press began, and `field` has the figure that it finished.
+data Press {
+  start: browser.PointerEvent,
+  control: Control?,
+  box: DOMRect?,
+  reach: Reach = :any_control,
+  field: HTMLElement? = none,
+}
 
-var press = Press { control: none }
+var press: Press? = none
 var last_control: Control? = none
-var last_lift: Lift? = none
+var last_lift: browser.PointerEvent? = none
 
 // Each finger or pen that's down, and which of those it is.
 var contacts = Map<Int, Text>()
@@ -34,6 +44,8 @@ task listen {
   window.on_pointerup(event => lift(event), capture: true)
   window.on_pointercancel(event => end(event), capture: true)
   window.on_mousedown(event => mouse_down(event), capture: true)
+
+  // A click that's made by a key, or by `redirect`, has no count.
   window.on_click(event => if event.detail > 0 { confine(event) }, capture: true)
 
   // Touch events go on after a pointer is canceled.
@@ -42,6 +54,7 @@ task listen {
   window.on_touchend(event => end_touch(event), capture: true, passive: true)
   window.on_touchcancel(event => end_touch(event), capture: true, passive: true)
   window.on_mouseup(_ => @is_touching = false, capture: true)
+  window.on_keydown(_ => @is_touching = false, capture: true)
 
   await until false
 }
@@ -52,8 +65,9 @@ fn begin(event: browser.PointerEvent) {
   @is_crowded = not event.is_primary or not @contacts.is_empty()
   if not @is_mouse { @contacts[event.pointer_id] = event.pointer_type }
 
-  @last_control = @press.control
-  @press = Press { control: control_of(event.target_element) }
+  control = control_of(event.target_element)
+  @last_control = @press?.control
+  @press = Press { start: event, control, box: control?.element.get_bounding_client_rect() }
   if @last_lift.take() is some(lifted) and not @is_mouse and is_double_tap(lifted, event) {
     make_second_half()
   }
@@ -61,12 +75,26 @@ fn begin(event: browser.PointerEvent) {
   confine(event)
 }
 
-fn is_double_tap(first: Lift, second: browser.PointerEvent) -> Bool {
-  second.time_stamp - first.time <= double_tap_ms
-    and (second.client_x - first.x).hypot(second.client_y - first.y) <= double_tap_pixels
+fn is_double_tap(first: browser.PointerEvent, second: browser.PointerEvent) -> Bool {
+  second.time_stamp - first.time_stamp <= double_tap_ms
+    and distance(first, second) <= double_tap_pixels
 }
 
-fn make_second_half() { @press = Press { control: @last_control, is_confined: true } }
+fn distance(from: browser.PointerEvent, to: browser.PointerEvent) -> F64 {
+  (to.client_x - from.client_x).hypot(to.client_y - from.client_y)
+}
+
+fn make_second_half() {
+  if edit @press is some(press) { (press.control, press.reach) = (@last_control, :its_own) }
+}
+
+// The field that has the focus calls this when a press elsewhere finishes what she typed. That can
+// move, remove or add any control before the press is over.
+pub fn finish_typing() {
+  if edit @press is some(press) {
+    (press.field, press.reach) = (document.active_element?.as<HTMLElement>(), :its_own)
+  }
+}
 
 // A tap sends this too, after the finger has lifted.
 fn mouse_down(event: MouseEvent) {
@@ -77,8 +105,35 @@ fn mouse_down(event: MouseEvent) {
 
 fn lift(event: browser.PointerEvent) {
   end(event)
-  if not @is_mouse {
-    @last_lift = Lift { x: event.client_x, y: event.client_y, time: event.time_stamp }
+  if not @is_mouse { @last_lift = event }
+  if @press is some(press) and press.field is some(field) and is_click(press, event) {
+    under = document.element_from_point(event.client_x, event.client_y)
+    if press.control is none or control_of(under) != press.control {
+      redirect(field, press.control)
+    }
+  }
+}
+
+// Whether this would have clicked the press's control, had that stayed where it was.
+fn is_click(press: Press, lifted: browser.PointerEvent) -> Bool {
+  if @is_crowded { return false }
+  if not @is_mouse { return distance(press.start, lifted) <= wobble }
+  box = press.box else return false
+  lifted.button == 0
+    and box.left <= lifted.client_x <= box.right
+    and box.top <= lifted.client_y <= box.bottom
+}
+
+// Does what the browser would have, in place of its click on whatever is under the pointer now.
+action redirect(field: HTMLElement, pressed: Control?) {
+  overlap if running
+
+  if edit @press is some(press) { press.reach = :nothing }
+  field.blur()
+  control = pressed else return
+  if control.element.is_connected and control_of(control.element) == control {
+    control.element.focus(focus_visible: false, prevent_scroll: true)
+    await control.element.click()
   }
 }
 
@@ -93,14 +148,19 @@ fn end_touch(event: TouchEvent) {
 }
 
 fn confine(event: Event) {
-  if not @press.is_confined or is_pressed(event.target_element) { return }
+  Press { control, reach, .. } = @press else return
+  if reach == :any_control { return }
+  if reach == :its_own and control_of(event.target_element) == control { return }
   event.prevent_default()
   event.stop_immediate_propagation()
 }
 
-fn is_pressed(target: Element?) -> Bool { control_of(target) == @press.control }
-
 fn control_of(target: Element?) -> Control? {
-  element: Element = try (target?.closest("label") else target?.closest("button, input"))
-  Control { element, offer: element.get_attribute("data-offer") }
+  found = target?.closest("label") else target?.closest("button, input")
+  element = try found?.as<HTMLElement>()
+  Control {
+    element,
+    offer: element.get_attribute("data-offer"),
+    is_disabled: element.has_attribute("disabled"),
+  }
 }

@@ -23,8 +23,8 @@ test "a double click on a dog's wash opens its arithmetic, and leaves the dirt's
 }
 
 fn shown_and_saved(tab: BrowserTab) -> (Text, Text?) {
-  // A trace shows its figure under the pointer.
-  tab.hover(css("h1"))
+  // A trace shows its figure under the pointer, unless a menu covers the page.
+  if not tab.is_visible(css("[role=menu]")) { tab.hover(css("h1")) }
   (tab.screen(), tab.stored(:local, "day"))
 }
 
@@ -165,7 +165,6 @@ const finishes: List<(Text, Text, Bool)> = [
   ("3.4", css(".suggestion"), true),
   ("2", css(".suggestion"), false),
   ("2", "Fresh water at Moose · Skipped", false),
-  ("2", "Undo", false),
 ]
 
 test "a press that finishes a figure is the same as Enter, and then a press on that control" {
@@ -182,6 +181,27 @@ test "a press that finishes a figure is the same as Enter, and then a press on t
   }
 
   expect results[0] == results[1]
+}
+
+test "a press on Undo while it's disabled doesn't undo the figure that it finishes" {
+  device = each(Device.phone, Device.desktop)
+  tab = device.open()
+  tab.type("Sprayer flow, typed", "2")
+
+  // A test can't name a disabled control as its target.
+  header = css(".console > header")
+  (undo, frame) = (tab.bounding_box("Undo"), tab.bounding_box(header))
+  (x, y) = (undo.x - frame.x + 16.0, undo.y - frame.y + 16.0)
+  if device == :phone {
+    tab.finger_down(header, x, y)
+    tab.finger_up()
+  } else {
+    tab.point_at(header, x, y)
+    tab.pointer_down()
+    tab.pointer_up()
+  }
+
+  expect tab.value("Sprayer flow, typed") == "2.0" and tab.is_enabled("Undo")
 }
 
 test "a dog that she has just renamed is still the one that its button removes" {

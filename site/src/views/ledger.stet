@@ -7,17 +7,22 @@ import ../rules/levels { Resource }
 import ../rules/steps { Step }
 import ../selection
 
-// A row is a step's position in the day.
-data Entry { position: Int }
+// A row is a step's position in the day. Its id keeps its buttons with that step as others come and
+// go.
+data Entry { id: Text, position: Int }
 Entry is fields.Fields
 
 pub view Ledger() {
-  live entries = List.filled_by(plan.steps.size, position => Entry { position })
+  live entries = List.filled_by(plan.steps.size, position => {
+    point = plan.steps[position].point()
+    Entry { id: "{point.stop_id else 0} {point.phase.name}", position }
+  })
+
   live columns = [data_table.column("step", "Step", has_data: false)] + Resource.all.map(it => {
     data_table.column(it.name, it.label, numeric: true, has_data: false)
   })
 
-  live table = data_table.table(@entries, entry => "{entry.position}", @columns, is_paged: false)
+  live table = data_table.table(@entries, entry => entry.id, @columns, is_paged: false)
 
   <section class="ledger panel">
     <header>

@@ -2,8 +2,6 @@
 // zooming.
 import ../presses
 
-// A tap can wander this many pixels.
-const wobble = 15.0
 const knob_width = 16.0
 
 type Contact = away | landed(id: Int, x: F64, y: F64) | sliding(id: Int)
@@ -28,7 +26,7 @@ pub helper slide(on.start, on.slide: F64, on.take_back) {
   pub fn follow(event: PointerEvent) {
     if @contact is :landed(id, x, y) and id == event.id {
       (across, down) = ((event.client_x - x).abs(), (event.client_y - y).abs())
-      if max(across, down) <= wobble { return }
+      if max(across, down) <= presses.wobble { return }
       @contact = if across > down { :sliding(id) } else { :away }
       if across > down { on.start() }
     }

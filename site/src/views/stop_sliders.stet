@@ -24,7 +24,7 @@ pub view RinseSlider(stop: Stop) {
         "Drag this to change this dog only."
       } else {
         "This dog only. "
-        <button class="link" on.click={plan.use_usual_rinse(stop.id)}>
+        <button class="link" data-offer={usual} on.click={plan.use_usual_rinse(stop.id)}>
           "Use the usual {usual}"
         </button>
       }

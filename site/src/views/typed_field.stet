@@ -1,4 +1,5 @@
 // A text field that reports what she typed once she has finished, and then shows `text` again.
+import ../presses
 
 pub view TypedField(text: Str, on.finish: Text, ...input) {
   var draft: Text? = none
@@ -9,6 +10,7 @@ pub view TypedField(text: Str, on.finish: Text, ...input) {
     run while @draft is not none
 
     await Window.wait_for_press_outside(":focus")
+    presses.finish_typing()
     finish()
   }
 
