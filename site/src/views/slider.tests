@@ -1,5 +1,7 @@
+import json
 import test_tabs { BrowserTab, css }
 import ../helpers { along, headline, open_phone }
+import ../rules/helpers as days { sample_with }
 
 with test_tabs
 
@@ -143,4 +145,13 @@ test "a pinch on the new dog's drive doesn't put right a figure that she mistype
   touch(tab, drive, [:land, :move(30.0, 0.0), :other_beside, :lift, :other_lift])
   tab.tap("Add to the round")
   expect tab.value("{drive}, typed") == "2x" and tab.has_text(css("dialog"), "has to be")
+}
+
+test "a slide that's taken back doesn't erase what another tab has saved meanwhile" {
+  tab = open_phone()
+  theirs = json.encode(sample_with([(:flow, 20)]))
+  touch(tab, "Sprayer flow", [:land, :move(30.0, 0.0)])
+  tab.store(:local, "day", theirs, is_heard: each(true, false))
+  touch(tab, "Sprayer flow", [:other_beside, :lift, :other_lift])
+  expect tab.stored(:local, "day") == theirs and tab.value("Sprayer flow, typed") == "2.0"
 }
