@@ -3,7 +3,7 @@
 A page that tells a mobile groomer whether her fresh water, waste tank and battery will last through today's dogs, and shows the arithmetic behind each reading. It has no server, and keeps the day in the browser. It's written in Stet, whose pages are experimental, and it has only been tried in Chromium.
 
     stet run --watch    # serves the page, and needs Node 22.15 or later
-    stet test           # needs Chromium too
+    stet test           # needs Chromium too, and with --scripts, Python
     stet prove
     stet release        # writes the site to site/dist
 
@@ -68,6 +68,14 @@ The switch is off until she turns it on. While it's on, the battery gauge's larg
 - **On a phone, a point that she selects stays in sight** above the drawer, along with its gauge. The page scrolls there if it has to, even from the ledger. Selecting a card leaves the page where it is.
 - **A round that's wider than the screen opens scrolled to the dog that the gauges read.** It scrolls back to that dog if the window's width changes, as when a phone is turned.
 
+## Limits that the owner has accepted
+
+- **The page doesn't flag a drive that starts at a skipped dog.** The next dog's verdict may count on charge from a road that she won't drive.
+- **A stop may be offered just after a skipped dog,** by the suggestion or the plan.
+- **There can be no plan while the suggested refill would help,** since a plan puts earlier dogs first.
+- **Only the plan numbers dogs that share a name.** "Refill before Moose" doesn't say which Moose.
+- **A cleared round can't be brought back after a reload.**
+
 ## Where the brief was silent
 
 - **A dog that isn't safe is skipped,** so a smaller dog after it can still be safe, and its card then says "if you skip Moose". A dashed line shows what driving there and starting it would do. The ledger lists those steps, and one more that takes them all back.
@@ -110,7 +118,9 @@ Two things are checked at run time:
 - **An equation is checked each time that it's drawn.** If its answer is off by more than rounding, or is rounded the wrong way, it panics and isn't shown.
 - **A saved day is checked as it's read.** If a figure is out of range, or two stops share an id, the page says so above the verdict, and shows the sample day, or else the last day that the tab could read. The next change saves that, and keeps the unreadable text in the browser's storage as "day.unread".
 
-Nothing is proved about reading what she types, the new dog's form, scrolling, saving or Undo. Those are only tested. A browser that's killed can lose its last minute of saves.
+Nothing is proved about what a press does, reading what she types, the new dog's form, scrolling, saving or Undo. Those are only tested. A browser that's killed can lose its last minute of saves.
+
+presses.tests compares a double click with a single one, and a press that finishes a figure with Enter and then that press. slider.tests tries the touches that aren't slides on each kind of slider, and undo.tests each way of moving a slider after each other. test/gestures.py tries a gliding list, a pen and double taps on the built site. Fingers and pens have only been emulated, with no on-screen keyboard.
 
 The page tests read back the gauges, traces, cards, arithmetic and ledger, and compare them with figures that were worked out separately. model.tests compares every reading and verdict of generated days with a plain model, which uses none of the rules' arithmetic. planner.tests compares the plans for a thousand short days with those of a planner that tries every choice. Speed was measured by hand, in Chromium on a desktop: a plan for 30 dogs shows in about 0.2 seconds, and one for 150 in up to about a second. No plan is worked out while she drags.
 

@@ -1,5 +1,7 @@
 # Reviews
 
+The six bugs below have been fixed, and the owner has answered the six questions. README.md says what holds now.
+
 ## 2027-01-08, second review, of a1adfce
 
 Four new bugs. In each, the page makes a change that she didn't ask for, saves it and says nothing. The first three can make an unsafe dog show as safe. The code hasn't changed since the review below, so its two bugs and five questions are still open.
