@@ -27,7 +27,8 @@ class Files(http.server.SimpleHTTPRequestHandler):
 class Phone:
     """A 390 x 844 touch screen, driven through Chromium's debugging pipe."""
 
-    def __init__(self, profile):
+    def __init__(self, profile, address):
+        self.address = address
         program = os.environ.get("CHROME_PATH") or shutil.which("chromium")
         (its_input, commands), (replies, its_output) = os.pipe(), os.pipe()
         ends = [fcntl.fcntl(end, fcntl.F_DUPFD, 10) for end in (its_input, its_output)]
@@ -68,7 +69,7 @@ class Phone:
         self.call("Emulation.setDeviceMetricsOverride",
                   width=390, height=844, deviceScaleFactor=1, mobile=True)
         self.call("Emulation.setTouchEmulationEnabled", enabled=True, maxTouchPoints=5)
-        self.call("Page.navigate", url=os.environ["URL"])
+        self.call("Page.navigate", url=self.address)
         self.wait_for(".handle")
 
     def close(self):
@@ -209,11 +210,11 @@ TESTS = [
 
 def main():
     files = functools.partial(Files, directory=os.environ["SITE"])
-    server = http.server.ThreadingHTTPServer(("127.0.0.1", int(os.environ["PORT"])), files)
+    server = http.server.ThreadingHTTPServer(("127.0.0.1", 0), files)
     threading.Thread(target=server.serve_forever, daemon=True).start()
     failures = 0
     with tempfile.TemporaryDirectory(ignore_cleanup_errors=True) as profile:
-        phone = Phone(profile)
+        phone = Phone(profile, f"http://127.0.0.1:{server.server_port}/")
         try:
             for test in TESTS:
                 phone.visit_afresh()
