@@ -1,7 +1,8 @@
 #!/usr/bin/env python3
 """Tries the gestures that a page test can't make, on the built site in Chromium.
 
-A page test's list never glides, it has no pen, and it never taps one place twice in half a second.
+A page test's list never glides, it has no pen, it never taps one place twice in half a second, and
+it can't drag with a double click.
 """
 import fcntl
 import functools
@@ -120,11 +121,11 @@ class Phone:
         self.tap_at((x + drift, y), start + 0.03 + gap)
         self.settle()
 
-    def draw_with_pen(self, *places):
+    def stroke(self, pointer, *places, count=1):
         moves = [("Moved", place) for place in places[1:]]
         for kind, (x, y) in [("Pressed", places[0]), *moves, ("Released", places[-1])]:
-            self.call("Input.dispatchMouseEvent", type=f"mouse{kind}", x=x, y=y, pointerType="pen",
-                      button="left", buttons=int(kind != "Released"), clickCount=1)
+            self.call("Input.dispatchMouseEvent", type=f"mouse{kind}", x=x, y=y, pointerType=pointer,
+                      button="left", buttons=int(kind != "Released"), clickCount=count)
         self.settle()
 
     def is_untouched(self):
@@ -156,10 +157,10 @@ def a_pen_moves_a_slider_only_by_sliding_along_it(phone):
     open_assumptions(phone)
     x, y = phone.place("Sprayer flow", 0.8)
     for stroke in [[(x, y)], [(x, y), (x + 3, y + 2)], [(x, y), (x + 6, y - 20), (x + 60, y - 40)]]:
-        phone.draw_with_pen(*stroke)
+        phone.stroke("pen", *stroke)
         assert phone.is_untouched() and phone.read("Sprayer flow", "value") == "35", stroke
 
-    phone.draw_with_pen((x, y), (x + 20, y), phone.place("Sprayer flow", 1))
+    phone.stroke("pen", (x, y), (x + 20, y), phone.place("Sprayer flow", 1))
     assert phone.read("Sprayer flow, typed", "value") == "12.0"
     phone.tap("Undo")
     assert phone.read("Sprayer flow, typed", "value") == "3.5" and phone.read("Undo", "disabled")
@@ -199,12 +200,24 @@ def a_double_tap_does_just_what_its_first_half_does(phone):
         assert results[0] == results[1], (steps, control)
 
 
+def the_second_half_of_a_double_click_drags_no_card(phone):
+    phone.tap("Plan my stops")
+    x, y = phone.place("Close")
+    drag = [(x + 20 * step, y - 8) for step in range(8)]
+    phone.stroke("mouse", drag[0])
+    phone.stroke("mouse", *drag, count=2)
+    assert phone.is_untouched()
+    phone.stroke("mouse", *drag)
+    assert not phone.is_untouched(), "there's no card behind the button"
+
+
 TESTS = [
     touching_a_gliding_list_changes_nothing,
     a_pen_moves_a_slider_only_by_sliding_along_it,
     a_double_tap_on_the_drawer_only_opens_it,
     a_double_tap_adds_one_dog_as_she_entered_it,
     a_double_tap_does_just_what_its_first_half_does,
+    the_second_half_of_a_double_click_drags_no_card,
 ]
 
 
