@@ -44,6 +44,7 @@ task listen {
   window.on_pointerup(event => lift(event), capture: true)
   window.on_pointercancel(event => end(event), capture: true)
   window.on_mousedown(event => mouse_down(event), capture: true)
+  window.on_pointermove(event => move(event), capture: true)
 
   // A click that's made by a key, or by `redirect`, has no count.
   window.on_click(event => if event.detail > 0 { confine(event) }, capture: true)
@@ -103,6 +104,11 @@ fn mouse_down(event: MouseEvent) {
   confine(event)
 }
 
+// A mouse's clicks are only counted after its pointerdown, which may have taken hold of a card.
+fn move(event: browser.PointerEvent) {
+  if event.buttons != 0 and @press?.reach == :nothing { event.stop_immediate_propagation() }
+}
+
 fn lift(event: browser.PointerEvent) {
   end(event)
   if not @is_mouse { @last_lift = event }
@@ -128,7 +134,7 @@ fn is_click(press: Press, lifted: browser.PointerEvent) -> Bool {
 action redirect(field: HTMLElement, pressed: Control?) {
   overlap if running
 
-  if edit @press is some(press) { press.reach = :nothing }
+  drop_the_rest()
   field.blur()
   control = pressed else return
   if control.element.is_connected and control_of(control.element) == control {
@@ -151,8 +157,13 @@ fn confine(event: Event) {
   Press { control, reach, .. } = @press else return
   if reach == :any_control { return }
   if reach == :its_own and control_of(event.target_element) == control { return }
+  drop_the_rest()
   event.prevent_default()
   event.stop_immediate_propagation()
+}
+
+fn drop_the_rest() {
+  if edit @press is some(press) { press.reach = :nothing }
 }
 
 fn control_of(target: Element?) -> Control? {
