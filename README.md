@@ -16,7 +16,7 @@ A page that tells a mobile groomer whether her fresh water, waste tank and batte
 - **Mark where you can't stop** by selecting a dog's card and switching on "No stop before this dog". That gap shows as closed, and neither the suggestion nor the plan uses it. The mark moves with its dog, and changes no reading or verdict.
 - **"Plan my stops"** is offered while any dog is unsafe. It works out the stops and plug-in minutes for the whole day. Looking changes nothing. "Use this plan" makes all of its changes, and one Undo takes them all back.
 - **"Show battery in percent"** is the switch under the battery's gauge, for checking the forecast against the van's own monitor.
-- Any change can be undone until the page is reloaded, or another tab changes the day.
+- The last 1,000 changes can be undone until the page is reloaded, or another tab changes the day.
 - A tab that slept through another tab's changes catches up when it's shown or used, and says so. If it only finds out as you make a change, that change isn't made.
 
 The sample round and its rates are made up. Put in your own figures before you rely on it.
@@ -26,6 +26,7 @@ The sample round and its rates are made up. Put in your own figures before you r
 Scrolling, zooming and looking never change the day. A press changes only what she pressed. One Undo takes back exactly one change, whole.
 
 - **A finger or a pen moves a slider only by sliding along it,** more than 15 px, with no other finger down. A tap on a track, or near one, does nothing, though a mouse's click on a track moves it. A slide is taken back if a second finger joins it, or the browser interrupts it. A card that's dragged goes back too if a second finger comes down.
+- **A swipe from a card's drag handle moves the card.** A swipe from anywhere else on a card scrolls the round, unless her finger rests there first.
 - **The second half of a double click or tap acts only on the control that the first half pressed.** On anything else it does nothing, and nor does a third. A click is *double* when the browser counts it so, which follows her system's setting. A tap by finger or pen is double when it lands within half a second and 30 px of where the last one lifted.
 - **When a press finishes a typed figure, the figure counts, and the press then acts on the control that she pressed,** even if that has moved. It never acts on one that has just come there. It only finishes the figure if its control has gone, was disabled, or now offers something else: a refill in another gap, or another usual rinse time. A refill in the same gap is the same offer, even if its count or its warning has changed.
 - **Each drag, click on a track, typed figure, or run of keys on one slider is one step to undo,** whatever came before it. A run of keys ends when the slider is pressed or loses the focus, or at any other change.
