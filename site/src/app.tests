@@ -1,6 +1,6 @@
 import json
 import test_tabs { BrowserTab, css, open_tab }
-import ./helpers { names, open_saved }
+import ./helpers { drawer_handle, names, narrow_window, open_saved }
 import ./rules/day { sample_day }
 
 with test_tabs
@@ -51,22 +51,20 @@ test "she isn't asked if no assumption differs from the sample, even one that sh
 }
 
 test "on a phone, a point raises the drawer, and the verdict stays in sight" {
-  tab = open_tab("/")
-  tab.resize(390, 800)
+  tab = narrow_window.open()
   expect not tab.overflows_horizontally(css("html")) and not tab.is_visible(css(".sum"))
   tab.click("Fresh water at Biscuit · Rinse")
   expect tab.is_visible(css(".sum"))
   tab.type("Sprayer flow", "60")
-  expect tab.texts(css("aside .handle")) == ["3/6 dogs safe · trouble starts at Juno"]
-  tab.click(css("aside .handle"))
+  expect tab.texts(drawer_handle) == ["3/6 dogs safe · trouble starts at Juno"]
+  tab.click(drawer_handle)
   expect not tab.is_visible(css(".sum")) and not tab.is_visible("Assumptions")
-  tab.click(css("aside .handle"))
+  tab.click(drawer_handle)
   expect tab.is_visible(css(".sum")) and tab.is_visible("Assumptions")
 }
 
 test "a round that's wider than the screen scrolls to a new dog" {
-  tab = open_tab("/")
-  tab.resize(390, 800)
+  tab = narrow_window.open()
   for step in ["Add a dog", "Add to the round"] { tab.click(step) }
   expect tab.bounding_box("Fresh water at Dog 7 · Blow-dry").x < 390.0
 }

@@ -1,10 +1,11 @@
+// What the page tests share. The days that they build on are in rules/helpers.tests.
 import json
 import test_tabs { BrowserTab, css, open_blank_tab }
-import ./rules/day { Day, sample_day }
+import ./rules/day { Day }
+import ./rules/helpers as days { sample_with }
 import ./rules/rates { Amount, Rate }
 
-pub fn open_day(day: Day) -> BrowserTab { open_saved(json.encode(day)) }
-
+// These three open the page at whatever size a tab has by default.
 pub fn open_saved(text: Str) -> BrowserTab {
   tab = open_blank_tab()
   tab.store(:local, "day", text)
@@ -12,40 +13,85 @@ pub fn open_saved(text: Str) -> BrowserTab {
   tab
 }
 
-pub fn open_sample_with(rates: [(Rate, Amount)]) -> BrowserTab {
-  var day = sample_day()
-  for (rate, amount) in rates { day.set_rate(rate, amount) }
-  open_day(day)
-}
+pub fn open_day(day: Day) -> BrowserTab { open_saved(json.encode(day)) }
 
-pub fn open_desktop(browser: Str = "tab") -> BrowserTab {
+pub fn open_sample_with(rates: [(Rate, Amount)]) -> BrowserTab { open_day(sample_with(rates)) }
+
+// A test that depends on the window's size, or on a touch screen, opens the page on a Device.
+pub data Device { width: Int, height: Int, has_touch: Bool }
+
+pub const desktop = Device { width: 1400, height: 900, has_touch: false }
+pub const phone = Device { width: 390, height: 844, has_touch: true }
+pub const small_phone = phone.sized(390, 800)
+pub const narrow_window = desktop.sized(390, 800)
+
+// The ledger draws only the rows that are in sight, and here they all are.
+pub const tall_window = desktop.sized(1440, 3000)
+
+pub fn Device.sized(self, width: Int, height: Int) -> Device { Device { ..self, width, height } }
+
+// With no day, it's a first visit. Tabs share what's saved only if they name the same browser.
+pub fn Device.open(self, day: Day? = none, browser: Str = "tab") -> BrowserTab {
   tab = open_blank_tab(browser: browser)
-  tab.resize(1400, 900)
+  if @has_touch { tab.add_touch_screen() }
+  tab.resize(@width, @height)
+  if day is some(saved) { tab.store(:local, "day", json.encode(saved)) }
   tab.visit("/")
   tab
 }
 
-// Opens the sample day on a touch screen, with the inspector's drawer up.
-pub fn open_phone(height: Int = 800, browser: Str = "tab") -> BrowserTab {
-  tab = open_blank_tab(browser: browser)
-  tab.add_touch_screen()
-  tab.resize(390, height)
-  tab.visit("/")
-  tab.tap(css("aside .handle"))
+// A first visit with the inspector in sight, which on a phone means raising its drawer.
+pub fn Device.open_inspector(self, browser: Str = "tab") -> BrowserTab {
+  tab = @open(browser: browser)
+  if tab.is_visible(drawer_handle) { @press(tab, drawer_handle) }
   tab
 }
 
-pub fn gauges(tab: BrowserTab) -> List<Text> { tab.texts(css(".gauge strong")) }
+pub fn Device.open_assumptions(self) -> BrowserTab {
+  tab = @open_inspector()
+  @press(tab, "Assumptions")
+  tab
+}
 
-pub fn headline(tab: BrowserTab) -> Text { tab.texts(css(".verdict h2")).join("") }
+pub fn Device.press(self, tab: BrowserTab, target: Str) {
+  if @has_touch { tab.tap(target) } else { tab.click(target) }
+}
 
-pub fn names(tab: BrowserTab) -> List<Text> { tab.texts(css(".stop strong")) }
+pub const drawer_handle = css("aside .handle")
+pub const mark = "No stop before this dog"
 
 pub fn card(name: Str) -> Text { css(".stop strong", text: name) }
 
-// How far a slider's knob is from its left end, when it's this share of the way along.
+// The text of everything that matches, with bars between.
+pub fn said(tab: BrowserTab, selector: Str) -> Text { tab.texts(css(selector)).join(" | ") }
+
+pub fn score(tab: BrowserTab) -> Text { said(tab, ".score strong") }
+
+pub fn headline(tab: BrowserTab) -> Text { said(tab, ".verdict h2") }
+
+pub fn reason(tab: BrowserTab) -> Text { said(tab, ".verdict .words p") }
+
+pub fn gauges(tab: BrowserTab) -> List<Text> { tab.texts(css(".gauge strong")) }
+
+pub fn names(tab: BrowserTab) -> List<Text> { tab.texts(css(".stop strong")) }
+
+pub fn outcomes(tab: BrowserTab) -> List<Text> { tab.texts(css(".outcome")) }
+
+// The answer of each sum in the inspector.
+pub fn answers(tab: BrowserTab) -> List<Text> { tab.texts(css(".sum strong")) }
+
+// The share of the way along a rate's slider at which it gives this amount.
+pub fn share_for(rate: Rate, amount: Amount) -> F64 {
+  F64(amount - rate.low) / F64(rate.high - rate.low)
+}
+
+// This is Chromium's, whose knob stays inside the ends of its track.
+const knob_width = 16.0
+
+// How far the middle of a knob is from its slider's left end, when it's this share of the way
+// along.
 pub fn along(tab: BrowserTab, slider: Str, share: F64) -> F64 {
-  8.0 + share * (tab.bounding_box(slider).width - 16.0)
+  knob_width / 2.0 + share * (tab.bounding_box(slider).width - knob_width)
 }
 
 // Presses the mouse at the first of these shares of a slider, and drags it through the rest.

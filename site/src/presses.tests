@@ -1,17 +1,15 @@
-import test_tabs { BrowserTab, css, in_row, open_blank_tab }
-import ./helpers { card, names, open_desktop, open_phone }
+import test_tabs { BrowserTab, css, in_row }
+import ./helpers { card, desktop, drawer_handle, names, outcomes, phone, score }
 
 with test_tabs
 
 const wash_link = css(".sum[data-resource=fresh] .link", text: "Wash")
 
-fn outcome(tab: BrowserTab, position: Int) -> Text { tab.texts(css(".outcome"))[position] }
-
 test "a double click on a dog's wash opens its arithmetic, and leaves the dirt's figure alone" {
   set_time_limit(120s)
   (dog, dirt, percent) =
     each(("Moose", "Muddy", "150"), ("Biscuit", "Tidy", "100"), ("Willow", "Grubby", "125"))
-  tab = open_desktop()
+  tab = desktop.open()
   tab.click(card(dog))
 
   // The dirt's slider comes up under the link's lower half.
@@ -19,7 +17,7 @@ test "a double click on a dog's wash opens its arithmetic, and leaves the dirt's
   tab.double_click(wash_link)
   expect tab.texts(css("aside h2")) == ["{dog} · Wash"]
   expect tab.value("{dirt} dog, typed") == percent
-  expect outcome(tab, 3) == "Don't start" and tab.is_disabled("Undo")
+  expect outcomes(tab)[3] == "Don't start" and tab.is_disabled("Undo")
 }
 
 fn shown_and_saved(tab: BrowserTab) -> (Text, Text?) {
@@ -36,7 +34,7 @@ const shifting: List<(Int, List<Text>, Text)> = [
   (1400, ["This stop"], "Fresh water on arrival"),
   (1400, ["Start over"], "Go back to the sample round"),
   (1400, [], css(".suggestion")),
-  (390, [], css("aside .handle")),
+  (390, [], drawer_handle),
   (390, [], "Fresh water at Moose · Rinse"),
   (390, ["Add a dog"], "Add to the round"),
   (390, ["Add a dog"], "Cancel"),
@@ -49,9 +47,7 @@ test "a double click does just what its first half does, whatever comes under th
   share = each(0.2, 0.8)
   var results = List<(Text, Text?)>()
   for is_double in [false, true] {
-    tab = open_blank_tab(browser: "{is_double}")
-    tab.resize(width, 844)
-    tab.visit("/")
+    tab = desktop.sized(width, 844).open(browser: "{is_double}")
     for step in steps { tab.click(step) }
     box = tab.bounding_box(control)
     tab.point_at(control, share * box.width, share * box.height)
@@ -63,21 +59,21 @@ test "a double click does just what its first half does, whatever comes under th
 }
 
 test "both halves of a double click count on a control that stays" {
-  tab = open_desktop()
+  tab = desktop.open()
   tab.double_click("Previous step")
   expect tab.texts(css("aside h2")) == ["Moose · Drive"]
 }
 
 test "a tap on the hint finishes a typed rinse time, and does nothing else" {
   set_time_limit(120s)
-  tab = open_phone(height: 844)
+  tab = phone.open_inspector()
   tab.tap(card("Juno"))
   rinse = "Juno's rinse time, typed"
   for x in [20.0, 130.0, 180.0, 260.0, 320.0] {
     tab.type(rinse, "25")
     tab.finger_down(css(".own-rinse .note"), x, 9.0)
     tab.finger_up()
-    expect tab.value(rinse) == "25.0" and outcome(tab, 1) == "Don't start"
+    expect tab.value(rinse) == "25.0" and outcomes(tab)[1] == "Don't start"
     expect tab.has_text(css(".verdict"), "you need 1.4 L more water.")
     expect not tab.is_focused(rinse)
     tab.tap("Undo")
@@ -85,31 +81,11 @@ test "a tap on the hint finishes a typed rinse time, and does nothing else" {
   }
 }
 
-type Device = phone | desktop
-
-fn Device.open(self, browser: Str = "tab") -> BrowserTab {
-  if self == :phone {
-    open_phone(height: 844, browser: browser)
-  } else {
-    open_desktop(browser: browser)
-  }
-}
-
-fn Device.press(self, tab: BrowserTab, target: Str) {
-  if self == :phone { tab.tap(target) } else { tab.click(target) }
-}
-
-fn Device.open_assumptions(self) -> BrowserTab {
-  tab = @open()
-  @press(tab, "Assumptions")
-  tab
-}
-
 fn planned(tab: BrowserTab) -> List<Text> { tab.texts(css(".stop-plan :is(.summary strong, li)")) }
 
 test "'Plan my stops' opens the plan, though the figure that it finishes puts a refill there" {
   set_time_limit(120s)
-  device = each(Device.phone, Device.desktop)
+  device = each(phone, desktop)
   tab = device.open_assumptions()
   tab.type("Dryer power, typed", "4000")
   tab.press("enter")
@@ -125,7 +101,7 @@ test "'Plan my stops' opens the plan, though the figure that it finishes puts a 
 
 test "'Plan my stops' plans for the flow that it finishes" {
   set_time_limit(120s)
-  tab = Device.phone.open_assumptions()
+  tab = phone.open_assumptions()
   tab.type("Sprayer flow, typed", "5.5")
   tab.tap("Plan my stops")
   expect planned(tab)
@@ -134,11 +110,11 @@ test "'Plan my stops' plans for the flow that it finishes" {
 
 test "a press on a button that the figure takes away only finishes the figure" {
   set_time_limit(120s)
-  tab = Device.phone.open_assumptions()
+  tab = phone.open_assumptions()
   tab.type("Sprayer flow, typed", "2")
   tab.tap("Plan my stops")
   expect tab.value("Sprayer flow, typed") == "2.0" and tab.count(css("dialog")) == 0
-  expect tab.texts(css(".outcome")) == List.filled(6, "Safe to start")
+  expect outcomes(tab) == List.filled(6, "Safe to start")
   expect tab.has_text(css(".moment"), "Moose · Rinse")
   tab.tap("Undo")
   expect tab.value("Sprayer flow, typed") == "3.5" and tab.is_disabled("Undo")
@@ -146,7 +122,7 @@ test "a press on a button that the figure takes away only finishes the figure" {
 
 test "a press on a suggestion that the figure changes only finishes the figure" {
   set_time_limit(120s)
-  device = each(Device.phone, Device.desktop)
+  device = each(phone, desktop)
   tab = device.open_assumptions()
   tab.type("Sprayer flow, typed", "5.5")
   device.press(tab, css(".suggestion", showing: "Refill before Moose"))
@@ -170,10 +146,10 @@ const finishes: List<(Text, Text, Bool)> = [
 test "a press that finishes a figure is the same as Enter, and then a press on that control" {
   set_time_limit(120s)
   (flow, control, acts) = finishes[each(0..finishes.size)]
-  device = each(Device.phone, Device.desktop)
+  device = each(phone, desktop)
   var results = List<(Text, Text?)>()
   for has_entered in [true, false] {
-    tab = device.open(browser: "{has_entered}")
+    tab = device.open_inspector(browser: "{has_entered}")
     tab.type("Sprayer flow, typed", flow)
     if has_entered { tab.press("enter") }
     if acts or not has_entered { device.press(tab, control) }
@@ -184,15 +160,15 @@ test "a press that finishes a figure is the same as Enter, and then a press on t
 }
 
 test "a press on Undo while it's disabled doesn't undo the figure that it finishes" {
-  device = each(Device.phone, Device.desktop)
-  tab = device.open()
+  device = each(phone, desktop)
+  tab = device.open_inspector()
   tab.type("Sprayer flow, typed", "2")
 
   // A test can't name a disabled control as its target.
   header = css(".console > header")
   (undo, frame) = (tab.bounding_box("Undo"), tab.bounding_box(header))
   (x, y) = (undo.x - frame.x + 16.0, undo.y - frame.y + 16.0)
-  if device == :phone {
+  if device.has_touch {
     tab.finger_down(header, x, y)
     tab.finger_up()
   } else {
@@ -205,7 +181,7 @@ test "a press on Undo while it's disabled doesn't undo the figure that it finish
 }
 
 test "a dog that she has just renamed is still the one that its button removes" {
-  tab = open_desktop()
+  tab = desktop.open()
   tab.click("This stop")
   tab.type("Dog's name", "Bear")
   tab.click("Remove Moose")
@@ -215,7 +191,7 @@ test "a dog that she has just renamed is still the one that its button removes" 
 }
 
 test "'Use the usual' does nothing if the figure that it finishes changes the usual time" {
-  tab = open_desktop()
+  tab = desktop.open()
   tab.type("Moose's rinse time", "30")
   tab.type("Double coat rinse, typed", "5")
   tab.click("Use the usual 16.2 min")
@@ -224,11 +200,11 @@ test "'Use the usual' does nothing if the figure that it finishes changes the us
 }
 
 test "a mouse that leaves a button before it's let go only finishes the figure" {
-  tab = Device.desktop.open_assumptions()
+  tab = desktop.open_assumptions()
   tab.type("Sprayer flow, typed", "5.5")
   tab.hover("Plan my stops")
   tab.pointer_down()
   tab.point_at("Plan my stops", -200.0, 10.0)
   tab.pointer_up()
-  expect tab.count(css("dialog")) == 0 and tab.texts(css(".score strong")) == ["2/6"]
+  expect tab.count(css("dialog")) == 0 and score(tab) == "2/6"
 }

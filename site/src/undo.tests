@@ -1,5 +1,5 @@
-import test_tabs { BrowserTab, css }
-import ./helpers { along, drag_through, headline, open_desktop }
+import test_tabs { BrowserTab }
+import ./helpers { along, desktop, drag_through, headline, score, share_for }
 
 with test_tabs
 
@@ -9,19 +9,18 @@ fn figures(tab: BrowserTab, sliders: [Text]) -> List<Text> {
 
 test "a click or a drag on a second slider's track is undone alone, and whole" {
   set_time_limit(120s)
-  tab = open_desktop()
-  tab.click("Assumptions")
-  drag_through(tab, "Sprayer flow", [30.0 / 115.0])
+  tab = desktop.open_assumptions()
+  drag_through(tab, "Sprayer flow", [share_for(:flow, 35)])
   for _ in 0..20 { tab.press("right") }
-  drag_through(tab, "Tidy dog", [0.6])
+  drag_through(tab, "Tidy dog", [share_for(:tidy, 140)])
   expect figures(tab, ["Sprayer flow", "Tidy dog"]) == ["5.5", "140"]
   tab.click("Undo")
   expect figures(tab, ["Sprayer flow", "Tidy dog"]) == ["5.5", "100"]
-  expect tab.texts(css(".score strong")) == ["2/6"] and headline(tab).starts_with("Pickle")
+  expect score(tab) == "2/6" and headline(tab).starts_with("Pickle")
 
   // The drag has to take the focus from another slider, as the click did.
   tab.focus("Tidy dog")
-  drag_through(tab, "Giant dog", [0.5, 0.3, 40.0 / 230.0])
+  drag_through(tab, "Giant dog", [0.5, 0.3, share_for(:giant, 60)])
   expect figures(tab, ["Sprayer flow", "Giant dog"]) == ["5.5", "60"]
   tab.click("Undo")
   expect figures(tab, ["Sprayer flow", "Giant dog"]) == ["5.5", "180"]
@@ -63,7 +62,7 @@ test "each Undo takes back one change, whatever came before it on that slider or
   first = Way.all[each(0..Way.all.size)]
   sliders: List<Text> = ["Giant dog", "Muddy dog"]
   other = sliders[each(0, 1)]
-  tab = open_desktop()
+  tab = desktop.open()
   var earlier = List<List<Text>>()
   for second in Way.all {
     // More keys on one slider, or more typing in its field, go on with the same change.

@@ -1,12 +1,10 @@
-import ./day { sample_day }
+import ./helpers { sample_with }
 import ./rates { Amount, Rate }
 
 // Juno arrives with 116.5 L of water, 21.3 L of waste and 550 Wh used. Her wash sprays 15.4 L and
 // drains 13.9, her rinse sprays 36.8 and drains 33.2, and her whole groom takes 1212 Wh.
 fn trouble_with(rates: [(Rate, Amount)]) -> Text {
-  var day = sample_day()
-  for (rate, amount) in rates { day.set_rate(rate, amount) }
-  trouble = first_trouble(day) else return "none"
+  trouble = first_trouble(sample_with(rates)) else return "none"
   "{trouble.step.title()}: {trouble.resource.name} {if trouble.runs_out { "out" } else { "low" }}"
 }
 

@@ -1,9 +1,7 @@
-import test_tabs { BrowserTab, css, open_tab }
-import ../helpers { gauges, headline }
+import test_tabs { css, open_tab }
+import ../helpers { answers, gauges, headline }
 
 with test_tabs
-
-fn answers(tab: BrowserTab) -> List<Text> { tab.texts(css(".sum strong")) }
 
 test "a rinse opens down to the coat's minutes and the sprayer's flow" {
   tab = open_tab("/")

@@ -1,15 +1,8 @@
-import test_tabs { BrowserTab, css, open_blank_tab }
-import ../helpers { card, gauges, names, open_sample_with }
+import test_tabs { BrowserTab, css }
+import ../helpers { card, gauges, names, narrow_window, phone, small_phone }
+import ../rules/helpers as days { sample_with }
 
 with test_tabs
-
-fn open_at_size(width: Int, height: Int) -> BrowserTab {
-  tab = open_blank_tab()
-  tab.add_touch_screen()
-  tab.resize(width, height)
-  tab.visit("/")
-  tab
-}
 
 fn scrolled(tab: BrowserTab) -> F64 { -tab.bounding_box(css("html")).y }
 
@@ -26,7 +19,7 @@ fn is_in_sight(tab: BrowserTab) -> Bool {
 
 test "the point that she picks, and its gauge, are in sight above the drawer" {
   (width, height) = each((390, 800), (320, 568), (800, 390), (1024, 768))
-  tab = open_at_size(width, height)
+  tab = phone.sized(width, height).open()
   expect scrolled(tab) == 0.0
   tab.tap("Battery at Biscuit · Blow-dry")
   expect tab.is_visible(css(".sum")) and gauges(tab)[2] == "4300 Wh"
@@ -35,7 +28,7 @@ test "the point that she picks, and its gauge, are in sight above the drawer" {
 
 test "a point is brought into sight however she picks it" {
   set_time_limit(120s)
-  tab = open_at_size(390, 800)
+  tab = small_phone.open()
 
   // The page opens with this one selected.
   tab.tap("Fresh water at Moose · Rinse")
@@ -61,8 +54,7 @@ test "a point is brought into sight however she picks it" {
 }
 
 test "the point stays where it is as she drags an assumption, though the verdict changes size" {
-  tab = open_sample_with([(:flow, 20)])
-  tab.resize(390, 800)
+  tab = narrow_window.open(day: sample_with([(:flow, 20)]))
 
   // From the second of these the lane just clears the drawer, and some of the verdict still shows.
   tab.scroll_by(css("html"), 0.0, each(0.0, 130.0))
@@ -77,7 +69,7 @@ test "the point stays where it is as she drags an assumption, though the verdict
 
 test "a card leaves the page where it is, and so does a point if the inspector is beside it" {
   (width, target) = each((390, card("Juno")), (1280, css(".segmented button", text: "Battery")))
-  tab = open_at_size(width, 600)
+  tab = phone.sized(width, 600).open()
   tab.tap(target)
   expect scrolled(tab) == 0.0
 }
@@ -93,13 +85,13 @@ fn is_card_in_sight(tab: BrowserTab, name: Str) -> Bool {
 
 test "a phone opens with the round scrolled sideways to the dog that the gauges read" {
   // At the last of these, the selected point would show without scrolling, but not all of the card.
-  tab = open_at_size(each(320, 390, 510), 800)
+  tab = phone.sized(each(320, 390, 510), 800).open()
   expect tab.has_text(css(".moment"), "Moose") and is_card_in_sight(tab, "Moose")
   expect scrolled(tab) == 0.0
 }
 
 test "the round scrolls to that dog when the window narrows, but not when only its height changes" {
-  tab = open_at_size(800, 390)
+  tab = phone.sized(800, 390).open()
   tab.resize(390, 800)
   expect is_card_in_sight(tab, "Moose")
   tab.scroll_by(css("#board-scroller"), -500.0, 0.0)

@@ -1,5 +1,5 @@
 import test_tabs { css, open_tab, wait }
-import ../helpers { card, gauges, headline, names, open_day, open_phone, open_sample_with }
+import ../helpers { card, desktop, gauges, headline, names, open_sample_with, small_phone }
 import ../rules/day { sample_day }
 
 with test_tabs
@@ -50,8 +50,7 @@ test "dragging a dog to the front changes who's left out" {
 
 test "one finger drags a card, but a pinch leaves the round alone, wherever on a card it begins" {
   set_time_limit(120s)
-  tab = open_phone()
-  tab.tap(css("aside .handle"))
+  tab = small_phone.open()
   start = each("Move Moose", card("Moose"))
   for is_pinch in [true, false] {
     tab.finger_down(start, 8.0, 8.0)
@@ -75,8 +74,7 @@ test "running out is red, and needing the reserve is amber" {
 test "a lone dog's card is card-sized, over the middle of its traces" {
   var day = sample_day()
   for id in 2..=6 { day.remove(id) }
-  tab = open_day(day)
-  tab.resize(each(390, 1280), 800)
+  tab = desktop.sized(each(390, 1280), 800).open(day: day)
   (box, trace) =
     (tab.bounding_box(css(".stop")), tab.bounding_box(css("[data-resource=fresh] .trace")))
   expect 100.0 <= box.width <= 160.0

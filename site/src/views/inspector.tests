@@ -1,17 +1,17 @@
 import test_tabs { css, open_tab }
-import ../helpers { card, open_phone }
+import ../helpers { answers, card, small_phone }
 
 with test_tabs
 
 test "a flow that's typed counts once she goes on to drag another slider with a finger" {
-  tab = open_phone()
+  tab = small_phone.open_inspector()
   tab.type("Sprayer flow, typed", "6")
   tab.finger_down("Moose's rinse time", 100.0, 12.0)
   tab.finger_move("Moose's rinse time", 0.0, 12.0)
   tab.finger_up()
 
   // This is 0.1 min at 6 L/min.
-  expect tab.texts(css(".sum strong"))[1] == "0.6 L"
+  expect answers(tab)[1] == "0.6 L"
 }
 
 test "a flow that's typed outlasts a reload, though she never pressed Enter" {

@@ -1,5 +1,5 @@
-import test_tabs { css, open_tab }
-import ../helpers { gauges }
+import test_tabs { css }
+import ../helpers { answers, gauges, tall_window }
 
 with test_tabs
 
@@ -10,8 +10,7 @@ fn digits_of(figure: Str) -> Int {
 }
 
 test "the changes that are printed add up to each reading, and to the gauges" {
-  tab = open_tab("/")
-  tab.resize(1440, 3000)  // Only the rows in sight are drawn.
+  tab = tall_window.open()
   tab.click("Try a refill before Olive")
   tab.click("Battery at Willow · Blow-dry")
   expect gauges(tab) == ["96.9 L", "38.9 L", "2328 Wh"]
@@ -27,8 +26,7 @@ test "the changes that are printed add up to each reading, and to the gauges" {
 }
 
 test "a skipped dog's rows are marked, and any figure opens its arithmetic" {
-  tab = open_tab("/")
-  tab.resize(1440, 3000)
+  tab = tall_window.open()
   rows = tab.texts(css(".ledger tr:has(.title)"))
   expect rows[12] == "Pickle · Blow-dry 49.9 L 81.5 L −150 Wh 3084 Wh"
   expect rows[13] == "Moose · Drive if started 49.9 L 81.5 L +200 Wh 3284 Wh"
@@ -38,12 +36,11 @@ test "a skipped dog's rows are marked, and any figure opens its arithmetic" {
   expect rows[21] == "Olive · Blow-dry 43.6 L 87.2 L −90 Wh 3020 Wh"
   expect rows[26] == "Willow · Skipped +36.8 L 43.6 L −33.2 L 87.2 L +692 Wh 3020 Wh"
   tab.click(css(".change", text: "−770 Wh"))
-  expect tab.texts(css(".sum strong")) == ["3238 Wh", "770 Wh", "30.8 min"]
+  expect answers(tab) == ["3238 Wh", "770 Wh", "30.8 min"]
 }
 
 test "a reading is marked just where it's inside a reserve" {
-  tab = open_tab("/")
-  tab.resize(1440, 3000)
+  tab = tall_window.open()
 
   // These are the rinse and the blow-dry, for Moose and then for Willow.
   expect tab.texts(css(".reading.alarm .level"))

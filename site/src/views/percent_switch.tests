@@ -1,5 +1,7 @@
-import test_tabs { BrowserTab, css, open_blank_tab, open_tab }
-import ../helpers { gauges, open_day, open_sample_with }
+import test_tabs { BrowserTab, css, open_tab }
+import ../helpers {
+  Device, desktop, gauges, open_sample_with, phone, reason, said, score, tall_window,
+}
 import ../rules/helpers as days { sample_with }
 import ../rules/rates { Amount, Rate }
 
@@ -13,19 +15,20 @@ const pickle = 3
 
 const dryer_only: List<(Rate, Amount)> = [(:pump, 0), (:heater, 0)]
 
-fn open_in_percent(dogs: [Int], rates: [(Rate, Amount)]) -> BrowserTab {
+fn open_in_percent(
+  dogs: [Int],
+  rates: [(Rate, Amount)],
+  device: Device = tall_window,
+) -> BrowserTab {
   var day = sample_with(rates)
   for id in 1..=6 {
     if not dogs.has(id) { day.remove(id) }
   }
 
-  tab = open_day(day)
-  tab.resize(1440, 3000)  // Only the ledger's rows in sight are drawn.
+  tab = device.open(day: day)
   tab.click(switch)
   tab
 }
-
-fn said(tab: BrowserTab, selector: Str) -> Text { tab.texts(css(selector)).join(" | ") }
 
 fn gauge(tab: BrowserTab) -> Text {
   said(tab, "[data-resource=battery] .gauge :is(strong, small)")
@@ -34,8 +37,6 @@ fn gauge(tab: BrowserTab) -> Text {
 fn readings(tab: BrowserTab) -> Text { said(tab, ".reading[data-resource=battery] .level") }
 
 fn changes(tab: BrowserTab) -> Text { said(tab, ".reading[data-resource=battery] .change") }
-
-fn reason(tab: BrowserTab) -> Text { said(tab, ".verdict .words p") }
 
 test "the switch is off on a first visit" {
   tab = open_tab("/")
@@ -114,7 +115,7 @@ test "the plan is the same with the switch on or off, and comes true in percent"
 
   tab.click("Use this plan")
   expect readings(tab).ends_with("53% | 65% | 65% | 65% | 50%")
-  expect said(tab, ".score strong") == "2/2"
+  expect score(tab) == "2/2"
 }
 
 test "starting over leaves the switch on" {
@@ -141,8 +142,7 @@ fn all_the_rest(tab: BrowserTab) -> List<Text> {
 
 test "the switch changes nothing else, and turning it off puts every figure back" {
   set_time_limit(120s)
-  tab = open_sample_with([(:battery, each(5000, 3900, 2416, 500))])
-  tab.resize(1440, 3000)
+  tab = tall_window.open(day: sample_with([(:battery, each(5000, 3900, 2416, 500))]))
   tab.click("Battery at Moose · Blow-dry")
   tab.hover(switch)  // A point shows its label while the pointer is on it.
   (rest, screen) = (all_the_rest(tab), tab.screen())
@@ -183,10 +183,7 @@ test "the switch works by keyboard, and leaves the selection where it is" {
 }
 
 test "on a phone, using the switch leaves the round and the drawer where they are" {
-  tab = open_blank_tab()
-  tab.add_touch_screen()
-  tab.resize(320, 1600)
-  tab.visit("/")
+  tab = phone.sized(320, 1600).open()
   left = tab.bounding_box(css(".board")).x
   expect left < 0.0
 
@@ -201,9 +198,9 @@ test "the longest figures stay inside the gauge, and clear of its vessel and the
   tab = open_in_percent(
     [biscuit],
     [(:battery, 20_000), (:battery_reserve, 3000), (:battery_start, 14)],
+    device: desktop.sized(each(320, 1280), 568),
   )
   tab.click("Battery at Start of the day")
-  tab.resize(each(320, 1280), 568)
   expect gauge(tab) == "14% | 2800 of 20000 Wh | into the reserve"
   [whole, figures, vessel] = [".gauge", ".readings", ".vessel"].map(it => {
     tab.bounding_box(css("[data-resource=battery] {it}"))

@@ -1,5 +1,5 @@
 import test_tabs { css, open_tab }
-import ../helpers { card, gauges, headline, names, open_sample_with }
+import ../helpers { card, gauges, headline, mark, names, open_sample_with, outcomes, score }
 
 with test_tabs
 
@@ -12,14 +12,14 @@ test "each gap says how many dogs a refill there would make safe, and the best i
   tab.click(css(".suggestion"))
   expect names(tab)[2..5] == ["Pickle", "Refill stop", "Moose"]
   expect gauges(tab) == ["140.0 L", "0.0 L", "3084 Wh"]
-  expect tab.texts(css(".score strong")) == ["6/6"] and tab.count(css(".suggestion")) == 0
+  expect score(tab) == "6/6" and tab.count(css(".suggestion")) == 0
   expect tab.count(css(".gap")) == 4
 }
 
 test "a refill after Moose rescues Willow, but not Moose until it's dragged before him" {
   tab = open_tab("/")
   tab.click("Try a refill before Olive")
-  expect tab.texts(css(".outcome"))[3..] == ["Don't start", "Safe to start", "Safe to start"]
+  expect outcomes(tab)[3..] == ["Don't start", "Safe to start", "Safe to start"]
   tab.drag(card("Refill stop"), card("Moose"))
   expect headline(tab) == "You can finish every dog and keep your reserve"
 }
@@ -64,17 +64,17 @@ test "each gap's count comes true, even where a refill leaves fewer dogs safe" {
   tab = open_sample_with([(:fresh_tank, 1500), (:battery, 4400), (:alternator, 0)])
   counts = tab.texts(css(".gap"))
   expect counts == ["5/6", "4/6", "4/6", "5/6", "5/6"]
-  expect tab.texts(css(".score strong")) == ["5/6"] and tab.count(css(".suggestion")) == 0
+  expect score(tab) == "5/6" and tab.count(css(".suggestion")) == 0
   for i, count in counts {
     tab.click(gap(i))
-    expect tab.texts(css(".score strong")) == [count]
+    expect score(tab) == count
     tab.click("Undo")
   }
 }
 
 test "a gap warns of just the dogs that its refill would cost, in round order" {
   // The count stays in the first of these, and falls in the second.
-  (tab, score, lost) = if each(true, false) {
+  (tab, safe_now, lost) = if each(true, false) {
     (open_sample_with([(:battery, 3900)]), "4/6", "Olive")
   } else {
     (
@@ -84,7 +84,7 @@ test "a gap warns of just the dogs that its refill would cost, in round order" {
     )
   }
 
-  expect tab.texts(css(".score strong")) == [score]
+  expect score(tab) == safe_now
   expect tab.texts(css(".gap")) == ["5/6", "4/6", "4/6", "5/6", "5/6"]
 
   for i, name in names(tab)[1..] {
@@ -111,13 +111,11 @@ test "the suggestion says whom it costs, though it makes more dogs safe" {
   expect tab.texts(safe_dogs) == ["Biscuit", "Juno", "Pickle", "Moose"]
 }
 
-const mark = "No stop before this dog"
-
 test "a mark closes its gap and moves the suggestion, and changes no reading or verdict" {
   tab = open_tab("/")
   (cards, ledger) = (tab.texts(css(".stop")), tab.texts(css(".ledger td")))
   for step in [card("Moose"), mark] { tab.click(step) }
-  expect tab.texts(css(".score strong")) == ["4/6"]
+  expect score(tab) == "4/6"
   expect tab.texts(css(".stop")) == cards and tab.texts(css(".ledger td")) == ledger
   expect tab.name_of(css(".closed")) == "No stop before Moose"
   expect tab.count(css(".gap")) == 4 and not tab.is_visible("Try a refill before Moose")

@@ -1,6 +1,6 @@
 import json
 import test_tabs { BrowserTab, css }
-import ../helpers { along, headline, open_phone }
+import ../helpers { along, headline, phone, share_for, small_phone }
 import ../rules/helpers as days { sample_with }
 
 with test_tabs
@@ -15,14 +15,13 @@ const sliders: List<(Text, List<Text>)> = [
 ]
 
 fn open_phone_at(taps: [Text]) -> BrowserTab {
-  tab = open_phone()
+  tab = small_phone.open_inspector()
   for target in taps { tab.tap(target) }
   tab
 }
 
 test "scrolling the assumptions with a finger that lands on the sprayer's flow leaves it alone" {
-  tab = open_phone()
-  tab.tap("Assumptions")
+  tab = small_phone.open_assumptions()
   tab.finger_down("Sprayer flow", 20.0, 12.0)
   tab.finger_move("Sprayer flow", 20.0, -100.0)
   tab.finger_up()
@@ -32,8 +31,7 @@ test "scrolling the assumptions with a finger that lands on the sprayer's flow l
 
 test "a pinch or a tap on the sprayer's track leaves it alone, and a slide is one step" {
   set_time_limit(120s)
-  tab = open_phone(height: 844)
-  tab.tap("Assumptions")
+  tab = phone.open_assumptions()
   flow = "Sprayer flow"
   tab.finger_down(flow, 200.0, 12.0)
   tab.finger_down(css("aside .contents > .note"), 150.0, 20.0, finger: 2)
@@ -47,7 +45,7 @@ test "a pinch or a tap on the sprayer's track leaves it alone, and a slide is on
   expect Rate.all.filter(rate => tab.value(rate.label) != "{rate.sample}") == []
   expect tab.is_disabled("Undo")
 
-  tab.finger_down(flow, along(tab, flow, 30.0 / 115.0), 12.0)
+  tab.finger_down(flow, along(tab, flow, share_for(:flow, 35)), 12.0)
   tab.finger_move(flow, along(tab, flow, 1.0), 12.0)
   tab.finger_up()
   expect tab.value("{flow}, typed") == "12.0"
@@ -119,7 +117,7 @@ fn touch(tab: BrowserTab, slider: Str, touches: [Touch]) {
 test "no touch but one finger's slide changes any kind of slider, or what Undo and Redo would do" {
   set_time_limit(120s)
   (slider, taps) = sliders[each(0..sliders.size)]
-  tab = open_phone()
+  tab = small_phone.open_inspector()
   tab.type("Sprayer flow", "20")
   tab.tap("Undo")
   for target in taps { tab.tap(target) }
@@ -148,7 +146,7 @@ test "a pinch on the new dog's drive doesn't put right a figure that she mistype
 }
 
 test "a slide that's taken back doesn't erase what another tab has saved meanwhile" {
-  tab = open_phone()
+  tab = small_phone.open_inspector()
   theirs = json.encode(sample_with([(:flow, 20)]))
   touch(tab, "Sprayer flow", [:land, :move(30.0, 0.0)])
   tab.store(:local, "day", theirs, is_heard: each(true, false))

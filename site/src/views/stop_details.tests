@@ -1,5 +1,5 @@
 import test_tabs { BrowserTab, css, open_tab }
-import ../helpers { gauges, headline, names }
+import ../helpers { answers, gauges, headline, names }
 
 with test_tabs
 
@@ -11,10 +11,10 @@ fn open_moose() -> BrowserTab {
 
 test "a dog's verdict opens into three sums, whose figures lead to their steps" {
   tab = open_moose()
-  expect tab.texts(css(".sum strong")) == ["−45.6 L", "−4.1 L", "1113 Wh"]
+  expect answers(tab) == ["−45.6 L", "−4.1 L", "1113 Wh"]
   expect tab.texts(css(".sum[data-resource=waste] .amount")) == ["81.5 L", "21.5 L", "51.1 L"]
   tab.click("Battery on arrival")
-  expect tab.texts(css(".sum strong"))[0] == "3284 Wh"
+  expect answers(tab)[0] == "3284 Wh"
 }
 
 test "changing a dog's size, coat and dirt changes what it needs" {
@@ -22,7 +22,7 @@ test "changing a dog's size, coat and dirt changes what it needs" {
   for choice in ["Large", "Wire", "Grubby"] { tab.click(choice) }
 
   // The wash is now 2.7 min or 9.5 L, and the rinse 5.3 min or 18.6 L.
-  expect tab.texts(css(".sum strong"))[0] == "6.8 L"
+  expect answers(tab)[0] == "6.8 L"
   expect tab.texts(css(".stop"))[3] == "Moose Large, grubby wire coat Safe to start"
 }
 

@@ -1,13 +1,14 @@
 import json
 import test_tabs { BrowserTab, css, open_tab }
-import ../helpers { card, headline, names, open_day, open_sample_with }
+import ../helpers {
+  card, desktop, headline, mark, names, narrow_window, open_day, open_sample_with, reason, said,
+  score,
+}
 import ../rules/day { sample_day }
 import ../rules/helpers as days { repeated, sample_with }
 import ../rules/rates { Amount, Rate }
 
 with test_tabs
-
-const mark = "No stop before this dog"
 
 fn lines(tab: BrowserTab) -> List<Text> { tab.texts(css(".stop-plan li")) }
 
@@ -16,17 +17,11 @@ fn open_plan(tab: BrowserTab) -> List<Text> {
   lines(tab)
 }
 
-fn said(tab: BrowserTab, selector: Str) -> Text { tab.texts(css(selector)).join(" | ") }
-
 fn summary(tab: BrowserTab) -> Text { said(tab, ".stop-plan .summary") }
 
 fn unreached(tab: BrowserTab) -> Text { said(tab, ".unreached strong") }
 
 fn warning(tab: BrowserTab) -> Text { said(tab, ".stop-plan .cost") }
-
-fn score(tab: BrowserTab) -> Text { said(tab, ".score strong") }
-
-fn reason(tab: BrowserTab) -> Text { said(tab, ".verdict .words p") }
 
 test "the sample round needs one stop, and no charging" {
   tab = open_tab("/")
@@ -173,8 +168,7 @@ test "a plan can be read, left, used and undone by keyboard" {
 
 test "on a phone, a long plan opens at its top, with its buttons on the screen" {
   set_time_limit(120s)
-  tab = open_day(repeated(sample_day(), 5))
-  tab.resize(320, 568)
+  tab = desktop.sized(320, 568).open(day: repeated(sample_day(), 5))
   tab.tap("Plan my stops")
   expect not tab.overflows_horizontally(css("dialog"))
   for target in [css("dialog h2"), "Close", "Use this plan"] {
@@ -190,8 +184,7 @@ test "on a phone, a long plan opens at its top, with its buttons on the screen" 
 }
 
 test "a double click that opens a plan doesn't use it" {
-  tab = open_tab("/")
-  tab.resize(390, 800)
+  tab = narrow_window.open()
   tab.double_click("Plan my stops")
   expect lines(tab).size == 1 and names(tab).size == 6
 }

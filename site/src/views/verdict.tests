@@ -1,10 +1,8 @@
-import test_tabs { BrowserTab, css, open_tab }
-import ../helpers { gauges, headline, open_day, open_sample_with }
+import test_tabs { css, open_tab }
+import ../helpers { gauges, headline, open_day, open_sample_with, reason, score }
 import ../rules/day { sample_day }
 
 with test_tabs
-
-fn reason(tab: BrowserTab) -> Text { tab.texts(css(".verdict .words p")).join("") }
 
 test "the page opens on the first dog that can't be finished" {
   tab = open_tab("/")
@@ -12,7 +10,7 @@ test "the page opens on the first dog that can't be finished" {
   expect reason(tab)
     == "The water would run dry during the rinse, with the lather still in. "
       + "To finish and keep your reserve, you need 45.6 L more water and 4.1 L more waste room."
-  expect tab.texts(css(".score strong")) == ["4/6"]
+  expect score(tab) == "4/6"
   expect gauges(tab) == ["−30.6 L", "154.1 L", "2603 Wh"]
 }
 
@@ -40,7 +38,7 @@ test "a flat battery is reported, though its reserve goes a step earlier" {
 
 test "a skipped dog's own shortfall counts the charge from the drive to it" {
   tab = open_sample_with([(:battery, 2416)])
-  expect tab.texts(css(".score strong")) == ["3/6"]
+  expect score(tab) == "3/6"
   expect reason(tab).ends_with("4.1 L more waste room and 1471 Wh more charge.")
 }
 
