@@ -1,6 +1,8 @@
 import json
 import test_tabs { BrowserTab, css, open_tab }
-import ./helpers { drawer_handle, names, narrow_window, open_saved }
+import ./helpers {
+  desktop, drawer_handle, enter_figure, gauges, names, narrow_window, open_saved, reason, score,
+}
 import ./rules/day { sample_day }
 
 with test_tabs
@@ -67,6 +69,39 @@ test "a round that's wider than the screen scrolls to a new dog" {
   tab = narrow_window.open()
   for step in ["Add a dog", "Add to the round"] { tab.click(step) }
   expect tab.bounding_box("Fresh water at Dog 7 · Blow-dry").x < 390.0
+}
+
+// This is written out, so that it stays as the page once saved it.
+const ferns_day = `{"rates":{"chosen":[["flow",42]]},"stops":[`
+  + `{"id":1,"drive":100,"purpose":{"dog":{"name":"Fern","size":"large","coat":"long",`
+  + `"dirt":"grubby","own_rinse":40,"no_stop_before":true}}},`
+  + `{"id":2,"drive":50,"purpose":{"refill":`
+  + `{"fills_fresh":false,"empties_waste":true,"plugged_in":55}}}]}`
+
+test "a day that was saved with every kind of field still loads, and so does the percent switch" {
+  tab = desktop.open()
+  tab.store(:local, "battery_in_percent", "true")
+  tab.store(:local, "day", ferns_day)
+  tab.reload()
+  expect tab.count(css(".verdict .alert")) == 0 and gauges(tab)[2] == "100%"
+  expect tab.texts(css(".stop"))
+    == ["Fern Large, grubby long coat Safe to start", "Refill stop empty waste charge 5.5 min"]
+  expect reason(tab)
+    == "The round ends with 108.5 L of fresh water, 0.0 L in the waste tank and 4408 Wh in the battery."
+}
+
+test "text that can't be read stays until her next change, and is then kept aside" {
+  tab = desktop.open()
+  tab.store(:local, "day", "not a day")
+  tab.reload()
+  expect tab.count(css(".verdict .alert")) == 1 and score(tab) == "4/6"
+  expect tab.stored(:local, "day") == "not a day"
+
+  enter_figure(tab, "Sprayer flow", "2")
+  expect tab.count(css(".verdict .alert")) == 0 and tab.stored(:local, "day.unread") == "not a day"
+  tab.reload()
+  tab.click("Assumptions")
+  expect tab.value("Sprayer flow, typed") == "2.0" and score(tab) == "6/6"
 }
 
 test "a saved day that can't be read gives way to the sample, and she's told" {

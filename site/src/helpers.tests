@@ -80,6 +80,17 @@ pub fn outcomes(tab: BrowserTab) -> List<Text> { tab.texts(css(".outcome")) }
 // The answer of each sum in the inspector.
 pub fn answers(tab: BrowserTab) -> List<Text> { tab.texts(css(".sum strong")) }
 
+// What the field beside each of these sliders shows.
+pub fn figures(tab: BrowserTab, sliders: [Text]) -> List<Text> {
+  sliders.map(slider => tab.value("{slider}, typed"))
+}
+
+// Types in the field beside a slider, and presses Enter.
+pub fn enter_figure(tab: BrowserTab, slider: Str, figure: Str) {
+  tab.type("{slider}, typed", figure)
+  tab.press("enter")
+}
+
 // The share of the way along a rate's slider at which it gives this amount.
 pub fn share_for(rate: Rate, amount: Amount) -> F64 {
   F64(amount - rate.low) / F64(rate.high - rate.low)

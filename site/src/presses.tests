@@ -1,5 +1,7 @@
 import test_tabs { BrowserTab, css, in_row }
-import ./helpers { card, desktop, drawer_handle, names, outcomes, phone, score }
+import ./helpers {
+  card, desktop, drawer_handle, enter_figure, figures, names, outcomes, phone, score,
+}
 
 with test_tabs
 
@@ -207,4 +209,32 @@ test "a mouse that leaves a button before it's let go only finishes the figure" 
   tab.point_at("Plan my stops", -200.0, 10.0)
   tab.pointer_up()
   expect tab.count(css("dialog")) == 0 and score(tab) == "2/6"
+}
+
+test "a press on Undo takes back the figure that it finishes, and no earlier one" {
+  set_time_limit(120s)
+  device = each(phone, desktop)
+  tab = device.open_assumptions()
+  enter_figure(tab, "Dryer power", "1000")
+  tab.type("Sprayer flow, typed", "5")
+  device.press(tab, "Undo")
+  expect figures(tab, ["Sprayer flow", "Dryer power"]) == ["3.5", "1000"]
+  device.press(tab, "Redo")
+  expect figures(tab, ["Sprayer flow", "Dryer power"]) == ["5.0", "1000"]
+}
+
+test "a press adds the suggested refill if the figure changes its count but not its gap" {
+  set_time_limit(120s)
+  device = each(phone, desktop)
+  tab = device.open_assumptions()
+  tab.type("Sprayer flow, typed", "4")
+  device.press(tab, css(".suggestion", showing: "Refill before Moose"))
+  expect names(tab)[2..5] == ["Pickle", "Refill stop", "Moose"]
+  expect outcomes(tab).count(it => it == "Safe to start") == 5
+
+  device.press(tab, "Undo")
+  device.press(tab, "Assumptions")
+  expect names(tab).size == 6 and tab.value("Sprayer flow, typed") == "4.0"
+  device.press(tab, "Undo")
+  expect tab.value("Sprayer flow, typed") == "3.5" and tab.is_disabled("Undo")
 }

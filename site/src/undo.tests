@@ -1,11 +1,7 @@
 import test_tabs { BrowserTab }
-import ./helpers { along, desktop, drag_through, headline, score, share_for }
+import ./helpers { along, desktop, drag_through, enter_figure, figures, headline, score, share_for }
 
 with test_tabs
-
-fn figures(tab: BrowserTab, sliders: [Text]) -> List<Text> {
-  sliders.map(slider => tab.value("{slider}, typed"))
-}
 
 test "a click or a drag on a second slider's track is undone alone, and whole" {
   set_time_limit(120s)
@@ -82,4 +78,20 @@ test "each Undo takes back one change, whatever came before it on that slider or
   }
 
   expect tab.is_disabled("Undo")
+}
+
+test "a run of keys ends when she leaves the slider, and a new change leaves nothing to redo" {
+  tab = desktop.open_assumptions()
+  sliders: List<Text> = ["Sprayer flow", "Dryer power"]
+  for _ in 0..5 { tab.press_in("Sprayer flow", "right") }
+  for key in ["tab", "shift+tab"] { tab.press(key) }
+  for _ in 0..5 { tab.press("right") }
+  expect figures(tab, sliders) == ["4.5", "1500"]
+  tab.click("Undo")
+  expect figures(tab, sliders) == ["4.0", "1500"] and tab.is_enabled("Redo")
+
+  enter_figure(tab, "Dryer power", "1000")
+  expect figures(tab, sliders) == ["4.0", "1000"] and tab.is_disabled("Redo")
+  for _ in 0..2 { tab.click("Undo") }
+  expect figures(tab, sliders) == ["3.5", "1500"] and tab.is_disabled("Undo")
 }

@@ -1,5 +1,5 @@
 import test_tabs { css, open_tab }
-import ../helpers { answers, gauges, headline }
+import ../helpers { answers, desktop, enter_figure, gauges, headline, reason }
 
 with test_tabs
 
@@ -84,6 +84,17 @@ test "a longer drive charges the battery, but not past full" {
   tab.type("Drive here", "900")
   expect answers(tab) == ["5000 Wh", "700 Wh", "900 Wh", "700 Wh"]
   expect gauges(tab)[2] == "5000 Wh"
+}
+
+test "a refill stop's charge is the lesser of what's on offer and the room in the battery" {
+  tab = desktop.open()
+  tab.click(css(".suggestion", showing: "Refill before Moose"))
+  enter_figure(tab, "Drive here", "10")
+  enter_figure(tab, "Plugged in", "60")
+  tab.click(css("[data-resource=battery] .gauge"))
+  expect answers(tab) == ["5000 Wh", "1816 Wh", "2000 Wh", "1816 Wh"]
+  expect reason(tab)
+    == "The round ends with 16.4 L of fresh water, 111.5 L in the waste tank and 2573 Wh in the battery."
 }
 
 test "the arithmetic stays put when a slider in it changes the dog's verdict" {

@@ -1,5 +1,5 @@
-import test_tabs { css, open_tab, wait }
-import ../helpers { card, desktop, gauges, headline, names, open_sample_with, small_phone }
+import test_tabs { BrowserTab, css, open_tab, wait }
+import ../helpers { card, desktop, gauges, headline, names, open_sample_with, phone, small_phone }
 import ../rules/day { sample_day }
 
 with test_tabs
@@ -63,6 +63,31 @@ test "one finger drags a card, but a pinch leaves the round alone, wherever on a
     expect tab.is_disabled("Undo") == is_pinch
     wait(1s)
   }
+}
+
+// Swipes 120 px to the right from the middle of the target, without resting on it.
+fn swipe_right(tab: BrowserTab, target: Str) {
+  // The finger's place is given within the round's frame, which stays put as the round scrolls.
+  scroller = css("#board-scroller")
+  (box, frame) = (tab.bounding_box(target), tab.bounding_box(scroller))
+  (x, y) = (box.x + box.width / 2.0 - frame.x, box.y + box.height / 2.0 - frame.y)
+  tab.finger_down(scroller, x, y)
+  tab.finger_move(scroller, x + 120.0, y)
+  tab.finger_up()
+}
+
+test "a swipe from the middle of a card scrolls the round, and moves no card" {
+  tab = phone.open()
+  left = tab.bounding_box(css(".board")).x
+  swipe_right(tab, css(".cards li:nth-child(4) .stop"))
+  expect tab.bounding_box(css(".board")).x > left
+  expect names(tab)[3] == "Moose" and tab.is_disabled("Undo")
+}
+
+test "a swipe from a card's drag handle moves the card" {
+  tab = phone.open()
+  swipe_right(tab, "Move Moose")
+  expect names(tab)[3..5] == ["Olive", "Moose"] and tab.is_enabled("Undo")
 }
 
 test "running out is red, and needing the reserve is amber" {

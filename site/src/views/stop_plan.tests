@@ -1,8 +1,8 @@
 import json
 import test_tabs { BrowserTab, css, open_tab }
 import ../helpers {
-  card, desktop, headline, mark, names, narrow_window, open_day, open_sample_with, reason, said,
-  score,
+  card, desktop, enter_figure, headline, mark, names, narrow_window, open_day, open_sample_with,
+  reason, said, score,
 }
 import ../rules/day { sample_day }
 import ../rules/helpers as days { repeated, sample_with }
@@ -151,6 +151,17 @@ test "thirty dogs get their plan, and those that share a name are numbered" {
   expect summary(tab) == "This makes 30 of 30 dogs safe, and adds 475 minutes plugged in."
   tab.click("Use this plan")
   expect score(tab) == "30/30" and reason(tab).ends_with(" 516 Wh in the battery.")
+}
+
+test "only the plan numbers two dogs that share a name, and it says '1 minute'" {
+  tab = desktop.open_assumptions()
+  enter_figure(tab, "Battery size", "4620")
+  tab.click(card("Willow"))
+  tab.type("Dog's name", "Moose")
+  tab.press("enter")
+  expect said(tab, ".suggestion strong") == "Refill before Moose"
+  expect open_plan(tab) == ["New stop before Moose (dog 4) needed for Moose (dog 4) 1 min"]
+  expect summary(tab) == "This makes 6 of 6 dogs safe, and adds 1 minute plugged in."
 }
 
 test "a plan can be read, left, used and undone by keyboard" {
