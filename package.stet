@@ -5,5 +5,7 @@ limits site
   may connect to self
   // This is for clicking a control that has moved from under her press.
   only site/src/presses may use browser.Navigation
+  // So no change can go round Undo's history, or miss that this tab is behind another.
+  only site/src/changes may use site/src/saving.save, site/src/saving.save_change
 
 ui site/

@@ -4,10 +4,13 @@ import widgets/menus
 import widgets/shortcuts
 import widgets/toasts
 import widgets/tooltips
+import ./changes
 import ./display
-import ./plan
+import ./history
 import ./rules/day { Day }
 import ./rules/rates { Rates }
+import ./saving
+import ./today
 import ./views/add_dog { AddDog }
 import ./views/board { Board }
 import ./views/inspector { Inspector }
@@ -20,13 +23,13 @@ import ./views/verdict { Verdict }
 // about one dog can change her usual figures.
 claim never uses Rates.set except [RateSlider]
 claim never uses Day.load_sample_rates except [StartOver]
-claim never uses Rates.new except [StartOver, plan.store]
+claim never uses Rates.new except [StartOver, saving.store]
 
 // Only her switch turns percent on or off, so Undo and "Start over" never do.
 claim never uses display.show_battery_in_percent except [PercentSwitch]
 
 // Figures that she has measured are never thrown away unless she says so.
-claim before plan.load_sample_rates() {
+claim before changes.load_sample_rates() {
   Rates.is_sample returned true or dialog.confirm returned true
 }
 
@@ -42,8 +45,8 @@ view Page() {
 
   fn run_shortcut(event: KeyEvent) {
     match @listener.press(event, commands) else return {
-      :undo => plan.go_back()
-      :redo => plan.go_forward()
+      :undo => changes.undo()
+      :redo => changes.redo()
     }
   }
 
@@ -68,8 +71,8 @@ view Toolbar() {
       class="ghost icon"
       aria-label="Undo"
       data-tip="Undo"
-      disabled={not plan.can_undo}
-      on.click={plan.go_back()}
+      disabled={not history.can_undo}
+      on.click={changes.undo()}
     >
       <Icon name={icons.undo_2}/>
     </button>
@@ -77,8 +80,8 @@ view Toolbar() {
       class="ghost icon"
       aria-label="Redo"
       data-tip="Redo"
-      disabled={not plan.can_redo}
-      on.click={plan.go_forward()}
+      disabled={not history.can_redo}
+      on.click={changes.redo()}
     >
       <Icon name={icons.redo_2}/>
     </button>
@@ -91,7 +94,7 @@ view StartOver() {
   action ask_for_sample_rates() {
     skip if running
 
-    if not plan.today.rates.is_sample() {
+    if not today.day.rates.is_sample() {
       is_sure = await dialog.confirm(
         "Go back to the sample assumptions?",
         detail: "This replaces your own figures, and there's no other copy of them. "
@@ -102,13 +105,15 @@ view StartOver() {
       if not is_sure { return }
     }
 
-    plan.load_sample_rates()
+    changes.load_sample_rates()
   }
 
   <menus.Menu class="ghost">
     view label() { "Start over" }
-    <menus.MenuItem on.click={plan.clear_round()}>"Clear the round for a new day"</menus.MenuItem>
-    <menus.MenuItem on.click={plan.load_sample_round()}>
+    <menus.MenuItem on.click={changes.clear_round()}>
+      "Clear the round for a new day"
+    </menus.MenuItem>
+    <menus.MenuItem on.click={changes.load_sample_round()}>
       "Go back to the sample round"
     </menus.MenuItem>
     <menus.MenuItem on.click={ask_for_sample_rates()}>

@@ -1,9 +1,9 @@
 // How she likes the battery shown. It's saved apart from the day, so Undo and "Start over" can't
 // reach it.
 import storage
-import ./plan
 import ./rules/levels { Resource }
 import ./rules/readout { Readout }
+import ./today
 
 live store = storage.slot("battery_in_percent", false)
 
@@ -12,5 +12,5 @@ pub live is_battery_in_percent = @store.value
 pub fn show_battery_in_percent(is_on: Bool) { @store.set(is_on) }
 
 pub fn readout(resource: Resource) -> Readout {
-  Readout(plan.today.rates, resource, @is_battery_in_percent)
+  Readout(today.day.rates, resource, @is_battery_in_percent)
 }

@@ -1,8 +1,8 @@
 // The point that's selected, where the gauges read, and what the inspector shows about it.
-import ./plan
 import ./rules/levels { Resource }
 import ./rules/steps { Point }
 import ./rules/trouble { trouble_at }
+import ./today
 
 pub table Pane | label: Str {
   arithmetic   | "Arithmetic"
@@ -16,18 +16,18 @@ pub var pane = Pane.arithmetic
 pub var is_drawer_up = false
 
 // The page opens at the moment when the day first goes wrong.
-var point = plan.first_trouble?.step.point() else Point { stop_id: none, phase: :departure }
-pub var resource = plan.first_trouble?.resource else Resource.fresh
+var point = today.first_trouble?.step.point() else Point { stop_id: none, phase: :departure }
+pub var resource = today.first_trouble?.resource else Resource.fresh
 
 // How many times she has picked a point, counting one that was already selected.
 pub var picks = 0
 
 // If the selected step has gone, this falls back on its stop's last step, or else the departure.
-pub live position = plan.steps.find_where(it => it.point() == @point)
-  else plan.steps.find_last_where(it => it.point().stop_id == @point.stop_id)
+pub live position = today.steps.find_where(it => it.point() == @point)
+  else today.steps.find_last_where(it => it.point().stop_id == @point.stop_id)
   else 0
 
-pub live step = plan.steps[@position]
+pub live step = today.steps[@position]
 
 // Once it has fallen back, the selection stays there. If it returned along with its old step, it
 // could take away the slider that she's dragging.
@@ -47,9 +47,9 @@ pub fn select(chosen: Point, on_trace: Resource) {
 // Goes to where this stop goes wrong, or else to its end.
 pub fn select_stop(id: Int) {
   show(:stop)
-  if trouble_at(plan.today.rates, plan.steps, id) is some(trouble) {
+  if trouble_at(today.day.rates, today.steps, id) is some(trouble) {
     (@point, @resource) = (trouble.step.point(), trouble.resource)
-  } else if plan.steps.last_where(it => it.point().stop_id == id) is some(last) {
+  } else if today.steps.last_where(it => it.point().stop_id == id) is some(last) {
     @point = last.point()
   }
 }
@@ -62,7 +62,7 @@ pub fn show(chosen: Pane) {
 pub fn toggle_drawer() { @is_drawer_up = not @is_drawer_up }
 
 pub fn move_by(count: Int) {
-  next = plan.steps.get(@position + count) else return
+  next = today.steps.get(@position + count) else return
   @point = next.point()
   @picks += 1
 }

@@ -1,10 +1,11 @@
 // The button and the dialog that put a dog at the end of the round.
 import icons { Icon }
 import widgets/dialog
-import ../plan
+import ../changes
 import ../rules/day { usual_drive }
 import ../rules/stops { Dog, Wait }
 import ../selection
+import ../today
 import ./dog_fields { Traits }
 import ./portrait { Portrait }
 import ./stop_sliders { WaitSlider }
@@ -20,12 +21,12 @@ view NewDog(on.close) {
   var dog = Dog { name: "", size: :medium, coat: :smooth, dirt: :tidy }
   var drive: Wait = usual_drive
   var is_drive_mistyped = false
-  live stand_in = "Dog {plan.dog_count + 1}"
+  live stand_in = "Dog {today.dog_count + 1}"
 
   fn add() {
     if @is_drive_mistyped { return }
     name = if @dog.name.is_blank() { @stand_in } else { @dog.name.trim() }
-    id = plan.add_dog(Dog { ..@dog, name }, @drive) else return
+    id = changes.add_dog(Dog { ..@dog, name }, @drive) else return
     selection.select_stop(id)
     on.close()
   }

@@ -1,13 +1,13 @@
 // The working behind the selected point.
 import icons { Icon }
-import ../plan
 import ../rules/levels { Resource }
 import ../rules/working { working }
 import ../selection
+import ../today
 import ./sum { Sum }
 
 pub view Arithmetic() {
-  live equations = working(plan.today.rates, selection.step, selection.resource)
+  live equations = working(today.day.rates, selection.step, selection.resource)
 
   <Heading/>
   <div class="segmented" role="group" aria-label="Gauge to explain">
@@ -45,7 +45,7 @@ view Heading() {
     <button
       class="ghost icon"
       aria-label="Next step"
-      disabled={selection.position == plan.steps.size - 1}
+      disabled={selection.position == today.steps.size - 1}
       on.click={selection.move_by(1)}
     >
       <Icon name={icons.chevron_right}/>

@@ -1,10 +1,10 @@
 // The control panel: a gauge and a trace for each resource, under the stops of the round.
 import icons { Icon }
 import page
-import ../plan
 import ../rules/levels { Resource }
 import ../rules/steps { Phase }
 import ../selection
+import ../today
 import ./cards { Cards }
 import ./lane { Lane }
 import ./percent_switch { PercentSwitch }
@@ -41,7 +41,7 @@ pub view Board() {
 
   <section class="panel" aria-label="Today's round">
     <div class="scroller" id="board-scroller">
-      <div class="board" style.--stops="{plan.today.stops.size}">
+      <div class="board" style.--stops="{today.day.stops.size}">
         <Corner/>
         <Cards/>
         <RefillGaps/>
@@ -109,7 +109,7 @@ view Corner() {
 view Axis() {
   <div class="board-side"></div>
   <div class="axis" aria-hidden="true">
-    for step in plan.steps key step.point() {
+    for step in today.steps key step.point() {
       if step.phase is :departure | :skip { continue }
       <span data-phase={step.phase} class.selected={step.point() == selection.step.point()}>
         <PhaseIcon phase={step.phase}/>

@@ -1,24 +1,25 @@
 // The stops of the round, each above its part of the traces.
 import icons { Icon }
 import extra/sortable { Sortable }
-import ../plan
+import ../changes
 import ../presses
 import ../rules/stops { Dog, Refill, Stop }
 import ../rules/trouble { trouble_at }
 import ../rules/units { Unit }
 import ../selection
+import ../today
 import ./portrait { Portrait }
 import ./wording { short_reason, tone_of }
 
 pub view Cards() {
   <div class="cards">
     <Sortable
-      items={plan.visits}
+      items={today.visits}
       id={visit => visit.stop.id}
       name={visit => visit.stop.name()}
       label="Stops"
       flow={:across}
-      on.move={if not presses.is_crowded { plan.move_stop(value) }}
+      on.move={if not presses.is_crowded { changes.move_stop(value) }}
     >
       view row(visit) {
         match visit.stop.purpose {
@@ -31,7 +32,7 @@ pub view Cards() {
 }
 
 view DogCard(stop: Stop, dog: Dog, is_safe: Bool) {
-  live trouble = trouble_at(plan.today.rates, plan.steps, stop.id)
+  live trouble = trouble_at(today.day.rates, today.steps, stop.id)
 
   <Card stop={stop} data-tone={tone_of(@trouble)}>
     <Portrait dog={dog}/>
@@ -48,8 +49,8 @@ view DogCard(stop: Stop, dog: Dog, is_safe: Bool) {
 
 // A dog's verdict counts on her having skipped the unsafe dogs before it.
 view Proviso(stop: Stop) {
-  position = plan.today.position_of(stop.id) else return
-  skipped = plan.visits[..position].filter(visit => visit.is_skipped)
+  position = today.day.position_of(stop.id) else return
+  skipped = today.visits[..position].filter(visit => visit.is_skipped)
 
   match skipped {
     [] => {}

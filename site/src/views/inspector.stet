@@ -1,8 +1,8 @@
 // The panel beside the traces, or on a narrow screen, the drawer below them.
 import icons { Icon }
 import widgets/tabs
-import ../plan
 import ../selection { Pane }
+import ../today
 import ./arithmetic { Arithmetic }
 import ./assumptions { Assumptions }
 import ./stop_details { StopDetails }
@@ -34,13 +34,13 @@ pub view Inspector() {
 view DrawerHandle() {
   <button
     class="handle plain"
-    data-tone={tone_of(plan.first_trouble)}
+    data-tone={tone_of(today.first_trouble)}
     aria-expanded={selection.is_drawer_up}
     on.click={selection.toggle_drawer()}
   >
     <span>
-      "{plan.safe_count}/{plan.dog_count} dogs safe"
-      if plan.first_skipped is some(visit) { " · trouble starts at {visit.stop.name()}" }
+      "{today.safe_count}/{today.dog_count} dogs safe"
+      if today.first_skipped is some(visit) { " · trouble starts at {visit.stop.name()}" }
     </span>
     <Icon name={if selection.is_drawer_up { icons.chevron_down } else { icons.chevron_up }}/>
   </button>

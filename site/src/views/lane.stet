@@ -1,13 +1,13 @@
 // One resource's gauge, and its trace through the day. The two share a scale.
 import ../display
-import ../plan
 import ../rules/levels { Resource }
 import ../rules/plot { Plot, Segment, plot }
 import ../rules/readout { Readout }
 import ../selection
+import ../today
 
 pub view Lane(resource: Resource) {
-  live drawing = plot(plan.today.rates, plan.steps, resource)
+  live drawing = plot(today.day.rates, today.steps, resource)
   live readout = display.readout(resource)
 
   <div class="lane" data-resource={resource} role="group" aria-label={resource.label}>
@@ -19,7 +19,7 @@ pub view Lane(resource: Resource) {
 view Gauge(resource: Resource, drawing: Plot, readout: Readout) {
   live selected = drawing.segments[selection.position]
   live level = @selected.step.after.get(resource)
-  live capacity = plan.today.rates.get(resource.capacity)
+  live capacity = today.day.rates.get(resource.capacity)
   live filled = (100.0 * F64(@level) / F64(@capacity)).clamp(0.0, 100.0)
 
   <button
@@ -91,7 +91,7 @@ view Reserve(resource: Resource, drawing: Plot) {
   }
 
   <div class="reserve" style.top="{top.round_to(2)}%" style.height="{(bottom - top).round_to(2)}%">
-    <span>"reserve {resource.unit.show(plan.today.rates.get(resource.reserve))}"</span>
+    <span>"reserve {resource.unit.show(today.day.rates.get(resource.reserve))}"</span>
   </div>
 }
 

@@ -2,10 +2,10 @@
 import fields
 import extra/data_table
 import ../display
-import ../plan
 import ../rules/levels { Resource }
 import ../rules/steps { Step }
 import ../selection
+import ../today
 
 // A row is a step's position in the day. Its id keeps its buttons with that step as others come and
 // go.
@@ -13,8 +13,8 @@ data Entry { id: Text, position: Int }
 Entry is fields.Fields
 
 pub view Ledger() {
-  live entries = List.filled_by(plan.steps.size, position => {
-    point = plan.steps[position].point()
+  live entries = List.filled_by(today.steps.size, position => {
+    point = today.steps[position].point()
     Entry { id: "{point.stop_id else 0} {point.phase.name}", position }
   })
 
@@ -31,7 +31,7 @@ pub view Ledger() {
     </header>
     <data_table.Table table={@table} label="Every step" cards={false} class="entries">
       view cell(entry, field) {
-        step = plan.steps.get(entry.position) else return
+        step = today.steps.get(entry.position) else return
         if Resource.from_name(field) is some(resource) {
           <Reading step={step} resource={resource}/>
         } else {
@@ -51,7 +51,7 @@ view Reading(step: Step, resource: Resource) {
 
   <button
     class="reading plain figure"
-    class.alarm={step.after.is_in_reserve(plan.today.rates, resource)}
+    class.alarm={step.after.is_in_reserve(today.day.rates, resource)}
     data-resource={resource}
     on.click={selection.select(step.point(), resource)}
   >

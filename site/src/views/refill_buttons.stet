@@ -1,22 +1,23 @@
 // The buttons that try a refill stop.
 import icons { Icon }
-import ../plan
+import ../changes
 import ../rules/refills { Trial }
 import ../selection
+import ../today
 import ./wording { describe_loss }
 
 // A button under each open gap between two dogs, which says how many would be safe with a refill
 // there, and a sign under each closed one.
 pub view RefillGaps() {
   <div class="caption board-side">
-    if not plan.refill_trials.is_empty() { "Try a refill" }
+    if not today.refill_trials.is_empty() { "Try a refill" }
   </div>
   <div class="gaps">
-    for trial in plan.refill_trials {
+    for trial in today.refill_trials {
       caveat = if warning(trial) is some(words) { ". {words}." } else { "" }
       <button
         class="gap"
-        class.best={trial == plan.best_refill}
+        class.best={trial == today.best_refill}
         class.costly={not trial.lost.is_empty()}
         style.left="{across(trial.position)}%"
         aria-label="Try a refill before {next_dog(trial)}{caveat}"
@@ -24,12 +25,12 @@ pub view RefillGaps() {
         on.click={try_refill(trial)}
       >
         <Icon name={icons.droplet}/>
-        "{trial.safe_dogs}/{plan.dog_count}"
+        "{trial.safe_dogs}/{today.dog_count}"
         if not trial.lost.is_empty() { <WarningMark/> }
       </button>
     }
-    for position, stop in plan.today.stops {
-      if plan.today.gap_before(position) != :closed { continue }
+    for position, stop in today.day.stops {
+      if today.day.gap_before(position) != :closed { continue }
       <span
         class="closed"
         role="img"
@@ -43,10 +44,10 @@ pub view RefillGaps() {
   </div>
 }
 
-fn across(position: Size) -> F64 { 100.0 * F64(position) / F64(plan.today.stops.size) }
+fn across(position: Size) -> F64 { 100.0 * F64(position) / F64(today.day.stops.size) }
 
 pub view Suggestion() {
-  trial = plan.best_refill else return
+  trial = today.best_refill else return
 
   <button class="suggestion" data-offer={trial.position} on.click={try_refill(trial)}>
     <Icon name={icons.droplets}/>
@@ -59,15 +60,15 @@ pub view Suggestion() {
 
 view WarningMark() { <i class="mark"><Icon name={icons.triangle_alert}/></i> }
 
-fn next_dog(trial: Trial) -> Text { plan.today.stops[trial.position].name() }
+fn next_dog(trial: Trial) -> Text { today.day.stops[trial.position].name() }
 
-fn outcome(trial: Trial) -> Text { "{trial.safe_dogs} of {plan.dog_count} dogs safe" }
+fn outcome(trial: Trial) -> Text { "{trial.safe_dogs} of {today.dog_count} dogs safe" }
 
 fn warning(trial: Trial) -> Text? {
   if trial.lost.is_empty() { return none }
-  describe_loss(trial.lost.map(at => plan.today.stops[at].name()))
+  describe_loss(trial.lost.map(at => today.day.stops[at].name()))
 }
 
 fn try_refill(trial: Trial) {
-  if plan.add_refill(trial.position) is some(id) { selection.select_stop(id) }
+  if changes.add_refill(trial.position) is some(id) { selection.select_stop(id) }
 }

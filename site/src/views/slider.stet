@@ -1,9 +1,11 @@
 // An amount to drag, or to type exactly.
 import widgets/toasts
-import ../plan { Gesture, Setting }
+import ../changes { Setting }
+import ../history { Gesture }
 import ../presses
 import ../rules/rates { Rate }
 import ../rules/units { Unit }
+import ../today
 import ./sliding
 import ./typed_field { TypedField }
 
@@ -37,7 +39,7 @@ pub view Slider(
   }
 
   fn current_gesture() -> Gesture {
-    current = @gesture else plan.new_gesture()
+    current = @gesture else history.new_gesture()
     @gesture = current
     current
   }
@@ -54,14 +56,14 @@ pub view Slider(
       @mistyped = @before_slide.1
       if @mistyped is not none { on.refuse() }
     } else {
-      plan.take_back(current_gesture())
+      changes.take_back(current_gesture())
     }
   }
 
   fn accept(typed: Str) {
     if unit.parse(typed) is some(number) and low <= number <= high {
       // Another spelling of the same amount is no change, so it gives no dog its own rinse time.
-      if number != amount or @mistyped is not none { set(number, plan.new_gesture()) }
+      if number != amount or @mistyped is not none { set(number, history.new_gesture()) }
     } else {
       if is_in_form { @mistyped = typed } else { toasts.show("{label} {@demand}", kind: :warning) }
       on.refuse()
@@ -115,10 +117,10 @@ pub view RateSlider(rate: Rate) {
   <Slider
     label={rate.label}
     unit={rate.unit}
-    amount={plan.today.rates.get(rate)}
+    amount={today.day.rates.get(rate)}
     low={rate.low}
     high={rate.high}
     step={rate.step}
-    on.set={plan.set_rate(rate, value)}
+    on.set={changes.set_rate(rate, value)}
   />
 }

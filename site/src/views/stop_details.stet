@@ -1,11 +1,12 @@
 // The selected stop: what she entered for it, and for a dog, the sums behind its verdict.
 import icons { Icon }
-import ../plan
+import ../changes
 import ../rules/levels { Resource }
 import ../rules/margins { margin }
 import ../rules/stops { Dog, Refill }
 import ../rules/visits { Visit }
 import ../selection
+import ../today
 import ./dog_fields { Traits }
 import ./portrait { Portrait }
 import ./stop_sliders { DriveSlider, PlugSlider, RinseSlider }
@@ -30,7 +31,7 @@ view DogDetails(visit: Visit, dog: Dog) {
 
   fn rename(typed: Str) {
     if not typed.is_blank() {
-      plan.set_purpose(@stop.id, :dog(Dog { ..dog, name: typed.trim() }))
+      changes.set_purpose(@stop.id, :dog(Dog { ..dog, name: typed.trim() }))
     }
   }
 
@@ -39,7 +40,7 @@ view DogDetails(visit: Visit, dog: Dog) {
     <TypedField aria-label="Dog's name" text={dog.name} on.finish={rename(value)}/>
     <Remove visit={visit}/>
   </header>
-  <Traits dog={dog} on.choose={plan.set_purpose(@stop.id, :dog(value))}/>
+  <Traits dog={dog} on.choose={changes.set_purpose(@stop.id, :dog(value))}/>
   <div class="block">
     <RinseSlider stop={@stop}/>
     <DriveSlider stop={@stop}/>
@@ -48,19 +49,19 @@ view DogDetails(visit: Visit, dog: Dog) {
         type="checkbox"
         role="switch"
         checked={dog.no_stop_before}
-        on.change={plan.set_purpose(@stop.id, :dog(Dog { ..dog, no_stop_before: checked }))}
+        on.change={changes.set_purpose(@stop.id, :dog(Dog { ..dog, no_stop_before: checked }))}
       />
       "No stop before this dog"
     </label>
   </div>
   <p class="note">"{dog.name} is safe to start when none of these three is below zero."</p>
   for resource in Resource.all {
-    <Sum equation={margin(plan.today.rates, visit.arriving, dog, resource)} resource={resource}/>
+    <Sum equation={margin(today.day.rates, visit.arriving, dog, resource)} resource={resource}/>
   }
 }
 
 view RefillDetails(visit: Visit, service: Refill) {
-  fn update(changed: Refill) { plan.set_purpose(visit.stop.id, :refill(changed)) }
+  fn update(changed: Refill) { changes.set_purpose(visit.stop.id, :refill(changed)) }
 
   <header><h2>{visit.stop.name()}</h2><Remove visit={visit}/></header>
   <div class="block">
@@ -96,7 +97,7 @@ view Remove(visit: Visit) {
     class="ghost icon"
     aria-label="Remove {visit.stop.name()}"
     data-tip="Remove from the round"
-    on.click={plan.remove_stop(visit.stop.id)}
+    on.click={changes.remove_stop(visit.stop.id)}
   >
     <Icon name={icons.trash_2}/>
   </button>

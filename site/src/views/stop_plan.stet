@@ -1,15 +1,17 @@
 // The button and the dialog that plan her stops for the whole day.
 import icons { Icon }
 import widgets/dialog
-import ../plan
+import ../changes
 import ../rules/planner { Line, Plan, out_of_reach, plan_stops }
+import ../saving
+import ../today
 import ./wording { describe_loss, in_a_sentence }
 
 pub view PlanMyStops() {
   var is_open = false
 
   fn open() {
-    _ = plan.catch_up()
+    _ = saving.catch_up()
     @is_open = true
   }
 
@@ -20,10 +22,10 @@ pub view PlanMyStops() {
 // The plan follows today's day, and is only worked out while it's shown, so a drag never waits for
 // it.
 view PlanDialog(on.close) {
-  live found = plan_stops(plan.today)
+  live found = plan_stops(today.day)
 
   fn use_plan() {
-    if @found is some(chosen) and plan.use_plan(chosen) { on.close() }
+    if @found is some(plan) and changes.use_plan(plan) { on.close() }
   }
 
   <dialog.AlertDialog aria-labelledby="plan-title" on.close={on.close()}>
@@ -31,8 +33,8 @@ view PlanDialog(on.close) {
       <h2 id="plan-title" tabindex="-1" autofocus>
         if @found is none { "There's no plan for this round" } else { "Your stops for the day" }
       </h2>
-      if @found is some(chosen) {
-        <Details chosen={chosen}/>
+      if @found is some(plan) {
+        <Details plan={plan}/>
       } else {
         <p class="summary">
           "Stopping and charging wherever you can wouldn't make more dogs safe."
@@ -49,17 +51,17 @@ view PlanDialog(on.close) {
   </dialog.AlertDialog>
 }
 
-view Details(chosen: Plan) {
+view Details(plan: Plan) {
   <p class="summary">
-    "This makes " <strong>"{chosen.safe_dogs} of {plan.dog_count} dogs safe"</strong>
-    ", and adds " <strong>{chosen.minutes().with_noun("minute", "minutes")}</strong> " plugged in."
+    "This makes " <strong>"{plan.safe_dogs} of {today.dog_count} dogs safe"</strong>
+    ", and adds " <strong>{plan.minutes().with_noun("minute", "minutes")}</strong> " plugged in."
   </p>
-  if not chosen.lost.is_empty() {
-    <p class="cost"><Icon name={icons.triangle_alert}/>{describe_loss(chosen.lost.map(dog_at))}</p>
+  if not plan.lost.is_empty() {
+    <p class="cost"><Icon name={icons.triangle_alert}/>{describe_loss(plan.lost.map(dog_at))}</p>
   }
   <OutOfReach/>
   <ol>
-    for line in chosen.lines {
+    for line in plan.lines {
       <li>
         <Icon name={if line.addition.is_new_stop { icons.droplets } else { icons.plug }}/>
         <span>
@@ -71,7 +73,7 @@ view Details(chosen: Plan) {
       </li>
     }
   </ol>
-  if chosen.lines.any(line => line.addition.is_new_stop) {
+  if plan.lines.any(line => line.addition.is_new_stop) {
     <p class="note">
       "Each new stop fills the water, empties the waste, and is plugged in for the time shown."
     </p>
@@ -79,7 +81,7 @@ view Details(chosen: Plan) {
 }
 
 view OutOfReach() {
-  live dogs = out_of_reach(plan.today).map(dog_at)
+  live dogs = out_of_reach(today.day).map(dog_at)
 
   if not @dogs.is_empty() {
     <p class="unreached">
@@ -93,7 +95,7 @@ view OutOfReach() {
 
 // A dog that shares its name is given its number in the round too.
 fn dog_at(position: Size) -> Text {
-  stops = plan.today.stops
+  stops = today.day.stops
   name = stops[position].name()
   if stops.count(stop => stop.name() == name) == 1 { return name }
   "{name} (dog {stops[..=position].count(stop => stop.is_dog())})"
@@ -103,7 +105,7 @@ fn place(line: Line) -> Text {
   if line.addition.is_new_stop { return "New stop before {dog_at(line.position)}" }
 
   // She may have several refill stops in a row.
-  stops = plan.today.stops
+  stops = today.day.stops
   first = stops[..line.position].find_last_where(stop => stop.is_dog()).map(at => at + 1) else 0
   count = stops[first..].find_where(stop => stop.is_dog()) else panic("a line has a dog after it")
   which = if count == 1 { "" } else { " {line.position - first + 1} of {count}" }

@@ -1,30 +1,31 @@
 // The sliders that belong to one stop, and leave her usual figures alone.
-import ../plan { Setting }
+import ../changes { Setting }
 import ../rules/stops { Stop, longest_rinse, longest_wait }
 import ../rules/units { Unit }
 import ../rules/usage
+import ../today
 import ./slider { Slider }
 
 pub view RinseSlider(stop: Stop) {
   :dog(dog) = stop.purpose else return
-  usual = Unit.minutes.show(usage.usual_rinse_time(plan.today.rates, dog))
+  usual = Unit.minutes.show(usage.usual_rinse_time(today.day.rates, dog))
 
   <div class="own-rinse">
     <Slider
       label="{dog.name}'s rinse time"
       unit={:minutes}
-      amount={usage.rinse_time(plan.today.rates, dog)}
+      amount={usage.rinse_time(today.day.rates, dog)}
       low={1}
       high={longest_rinse}
       step={1}
-      on.set={plan.set_own_rinse(stop.id, value)}
+      on.set={changes.set_own_rinse(stop.id, value)}
     />
     <p class="note">
       if dog.own_rinse is none {
         "Drag this to change this dog only."
       } else {
         "This dog only. "
-        <button class="link" data-offer={usual} on.click={plan.use_usual_rinse(stop.id)}>
+        <button class="link" data-offer={usual} on.click={changes.use_usual_rinse(stop.id)}>
           "Use the usual {usual}"
         </button>
       }
@@ -33,7 +34,7 @@ pub view RinseSlider(stop: Stop) {
 }
 
 pub view DriveSlider(stop: Stop) {
-  <WaitSlider label="Drive here" amount={stop.drive} on.set={plan.set_drive(stop.id, value)}/>
+  <WaitSlider label="Drive here" amount={stop.drive} on.set={changes.set_drive(stop.id, value)}/>
 }
 
 pub view PlugSlider(stop: Stop) {
@@ -42,7 +43,7 @@ pub view PlugSlider(stop: Stop) {
   <WaitSlider
     label="Plugged in"
     amount={service.plugged_in}
-    on.set={plan.set_plugged_in(stop.id, value)}
+    on.set={changes.set_plugged_in(stop.id, value)}
   />
 }
 

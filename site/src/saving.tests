@@ -1,6 +1,7 @@
 import json
 import test_tabs { css, open_tab }
 import ./helpers { card, names }
+import ./rules/stops { Dog }
 
 with test_tabs
 
