@@ -4,7 +4,7 @@ stet 56 sha384:658c0ceddce032c2ec93ad0d6c2df790ca35b82e3f3ce2910de0543e517042ed5
 limits site
   may connect to self
   // This is for clicking a control that has moved from under her press.
-  only site/src/presses may use browser.Navigation
+  only site/src/presses/finishing may use browser.Navigation
   // So no change can go round Undo's history, or miss that this tab is behind another.
   only site/src/changes may use site/src/saving.save, site/src/saving.save_change
 

@@ -7,6 +7,7 @@ import widgets/tooltips
 import ./changes
 import ./display
 import ./history
+import ./presses
 import ./rules/day { Day }
 import ./rules/rates { Rates }
 import ./saving
@@ -31,6 +32,11 @@ claim never uses display.show_battery_in_percent except [PercentSwitch]
 // Figures that she has measured are never thrown away unless she says so.
 claim before changes.load_sample_rates() {
   Rates.is_sample returned true or dialog.confirm returned true
+}
+
+task follow_presses {
+  presses.listen()
+  await until false
 }
 
 type Shortcut = undo | redo

@@ -114,3 +114,10 @@ pub fn drag_through(tab: BrowserTab, slider: Str, shares: [F64]) {
 
   tab.pointer_up()
 }
+
+// All that a press could have changed.
+pub fn shown_and_saved(tab: BrowserTab) -> (Text, Text?) {
+  // A trace shows its figure under the pointer, unless a menu covers the page.
+  if not tab.is_visible(css("[role=menu]")) { tab.hover(css("h1")) }
+  (tab.screen(), tab.stored(:local, "day"))
+}

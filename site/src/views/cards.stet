@@ -2,7 +2,7 @@
 import icons { Icon }
 import extra/sortable { Sortable }
 import ../changes
-import ../presses
+import ../presses/fingers
 import ../rules/stops { Dog, Refill, Stop }
 import ../rules/trouble { trouble_at }
 import ../rules/units { Unit }
@@ -19,7 +19,7 @@ pub view Cards() {
       name={visit => visit.stop.name()}
       label="Stops"
       flow={:across}
-      on.move={if not presses.is_crowded { changes.move_stop(value) }}
+      on.move={if not fingers.is_crowded { changes.move_stop(value) }}
     >
       view row(visit) {
         match visit.stop.purpose {

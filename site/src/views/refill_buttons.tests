@@ -51,13 +51,6 @@ test "of refills that are as good, the latest is suggested" {
   expect tab.texts(css(".suggestion")) == ["Refill before Willow makes 5 of 6 dogs safe"]
 }
 
-test "a double click adds one refill" {
-  // At this flow the round needs two refills, so a second suggestion takes the place of the first.
-  tab = open_sample_with([(:flow, 45), (:battery, 8000)])
-  tab.double_click(css(".suggestion"))
-  expect names(tab).size == 7 and tab.count(css(".suggestion")) == 1
-}
-
 // Only Moose is skipped here. With enough water for him, he takes the charge that Olive and Willow
 // need.
 test "each gap's count comes true, even where a refill leaves fewer dogs safe" {

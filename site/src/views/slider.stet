@@ -2,7 +2,7 @@
 import widgets/toasts
 import ../changes { Setting }
 import ../history { Gesture }
-import ../presses
+import ../presses/touching
 import ../rules/rates { Rate }
 import ../rules/units { Unit }
 import ../today
@@ -92,7 +92,7 @@ pub view Slider(
       step={step}
       value={amount}
       // The browser would move the slider to any touch, so a finger goes by `sliding` instead.
-      on.input={if not presses.is_touching { set(value, current_gesture()) }}
+      on.input={if not touching.is_touching { set(value, current_gesture()) }}
       on.pointerdown={
         @gesture = none
         @finger.land(event)

@@ -1,6 +1,6 @@
 // Tells a finger or a pen that's sliding along a track from one that's tapping, scrolling or
 // zooming.
-import ../presses
+import ../presses/fingers
 
 const knob_width = 16.0
 
@@ -12,13 +12,13 @@ pub helper slide(on.start, on.slide: F64, on.take_back) {
   var contact = Contact.away
 
   task watch_for_a_second_finger {
-    run while @contact != :away and presses.is_crowded
+    run while @contact != :away and fingers.is_crowded
 
     cancel()
   }
 
   pub fn land(event: PointerEvent) {
-    if (event.touch or event.pen) and not presses.is_crowded {
+    if (event.touch or event.pen) and not fingers.is_crowded {
       @contact = :landed(event.id, event.client_x, event.client_y)
     }
   }
@@ -26,7 +26,7 @@ pub helper slide(on.start, on.slide: F64, on.take_back) {
   pub fn follow(event: PointerEvent) {
     if @contact is :landed(id, x, y) and id == event.id {
       (across, down) = ((event.client_x - x).abs(), (event.client_y - y).abs())
-      if max(across, down) <= presses.wobble { return }
+      if max(across, down) <= fingers.wobble { return }
       @contact = if across > down { :sliding(id) } else { :away }
       if across > down { on.start() }
     }

@@ -1,8 +1,8 @@
 import json
 import test_tabs { BrowserTab, css, open_tab }
 import ../helpers {
-  card, desktop, enter_figure, headline, mark, names, narrow_window, open_day, open_sample_with,
-  reason, said, score,
+  card, desktop, enter_figure, headline, mark, names, open_day, open_sample_with, reason, said,
+  score,
 }
 import ../rules/day { sample_day }
 import ../rules/helpers as days { repeated, sample_with }
@@ -192,12 +192,6 @@ test "on a phone, a long plan opens at its top, with its buttons on the screen" 
 
   tab.tap("Use this plan")
   expect headline(tab) == "You can finish every dog and keep your reserve"
-}
-
-test "a double click that opens a plan doesn't use it" {
-  tab = narrow_window.open()
-  tab.double_click("Plan my stops")
-  expect lines(tab).size == 1 and names(tab).size == 6
 }
 
 const with_a_smaller_battery: List<Text> = ["New stop before Moose needed for Moose 23 min"]

@@ -1,5 +1,5 @@
 // A text field that reports what she typed once she has finished, and then shows `text` again.
-import ../presses
+import ../presses/finishing
 
 pub view TypedField(text: Str, on.finish: Text, ...input) {
   var draft: Text? = none
@@ -10,7 +10,7 @@ pub view TypedField(text: Str, on.finish: Text, ...input) {
     run while @draft is not none
 
     await Window.wait_for_press_outside(":focus")
-    presses.finish_typing()
+    finishing.press_finishes_typing()
     finish()
   }
 
