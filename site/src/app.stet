@@ -14,10 +14,10 @@ import ./saving
 import ./today
 import ./views/add_dog { AddDog }
 import ./views/board { Board }
+import ./views/day_slider { RateSlider }
 import ./views/inspector { Inspector }
 import ./views/ledger { Ledger }
 import ./views/percent_switch { PercentSwitch }
-import ./views/slider { RateSlider }
 import ./views/verdict { Verdict }
 
 // Only a rate's own slider sets it, and only "Start over" resets them all. So no control that's

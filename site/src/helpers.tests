@@ -96,7 +96,7 @@ pub fn share_for(rate: Rate, amount: Amount) -> F64 {
   F64(amount - rate.low) / F64(rate.high - rate.low)
 }
 
-// This is Chromium's, whose knob stays inside the ends of its track.
+// Stet's look makes a knob 1rem wide, and it stays inside the ends of its track.
 const knob_width = 16.0
 
 // How far the middle of a knob is from its slider's left end, when it's this share of the way

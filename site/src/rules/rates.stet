@@ -15,9 +15,9 @@ pub table Group | title: Str {
 
 pub type Amount = Int where 0 <= it <= 20_000
 
-// `step` is how far one notch of a slider goes.
+// `notch` is the least that a drag or a key moves its slider.
 pub table Rate | label: Str | group: Group | unit: Unit | sample: Amount | low: Amount
-    | high: Amount | step: Int {
+    | high: Amount | notch: Int {
   flow            | "Sprayer flow"            | :equipment | :litres_a_minute      | 35   | 5   | 120    | 1
   drained         | "Share that drains"       | :equipment | :percent              | 90   | 50  | 100    | 1
   pump            | "Pump power"              | :equipment | :watts                | 90   | 0   | 600    | 5
@@ -88,5 +88,5 @@ pub fn Rates.set(edit self, rate: Rate, amount: Amount) {
 claim every rate: Rate { rate.allows(rate.sample) }
 
 test "a slider's notches land on each sample value" {
-  for rate in Rate.all { expect (rate.sample - rate.low) % rate.step == 0 }
+  for rate in Rate.all { expect (rate.sample - rate.low) % rate.notch == 0 }
 }

@@ -8,7 +8,7 @@ import ../selection
 import ../today
 import ./dog_fields { Traits }
 import ./portrait { Portrait }
-import ./stop_sliders { WaitSlider }
+import ./slider { Slider, wait_range }
 
 pub view AddDog() {
   var is_open = false
@@ -17,16 +17,18 @@ pub view AddDog() {
   if @is_open { <NewDog on.close={@is_open = false}/> }
 }
 
+// The drive that she has entered. While there's a `mistyped` figure, no dog can be added.
+data Drive { time: Wait, mistyped: Text? = none }
+
 view NewDog(on.close) {
   var dog = Dog { name: "", size: :medium, coat: :smooth, dirt: :tidy }
-  var drive: Wait = usual_drive
-  var is_drive_mistyped = false
+  var drive = Drive { time: usual_drive }
   live stand_in = "Dog {today.dog_count + 1}"
 
   fn add() {
-    if @is_drive_mistyped { return }
+    if @drive.mistyped is not none { return }
     name = if @dog.name.is_blank() { @stand_in } else { @dog.name.trim() }
-    id = changes.add_dog(Dog { ..@dog, name }, @drive) else return
+    id = changes.add_dog(Dog { ..@dog, name }, @drive.time) else return
     selection.select_stop(id)
     on.close()
   }
@@ -39,17 +41,41 @@ view NewDog(on.close) {
         "Name" <input autofocus autocomplete="off" placeholder={@stand_in} value={edit @dog.name}/>
       </label>
       <Traits dog={@dog} on.choose={@dog = value}/>
-      <WaitSlider
-        label="Drive from the last stop"
-        amount={@drive}
-        is_in_form={true}
-        on.set={(@drive, @is_drive_mistyped) = (value.amount, false)}
-        on.refuse={@is_drive_mistyped = true}
-      />
+      <DriveEntry drive={edit @drive}/>
       <footer>
         <button type="button" class="ghost" on.click={on.close()}>"Cancel"</button>
         <button class="primary">"Add to the round"</button>
       </footer>
     </form>
   </dialog.AlertDialog>
+}
+
+// No drive is in force yet, so a figure that's refused stays, with the reason, until she gives a
+// good one.
+view DriveEntry(edit drive: Drive) {
+  var before_slide = @drive
+
+  fn accept(typed: Str) {
+    if wait_range.parse(typed) is some(time) {
+      @drive = Drive { time }
+    } else {
+      @drive.mistyped = typed
+    }
+  }
+
+  <Slider
+    label="Drive from the last stop"
+    range={wait_range}
+    amount={@drive.time}
+    text={@drive.mistyped else wait_range.unit.digits(@drive.time)}
+    is_invalid={@drive.mistyped is not none}
+    on.move={@drive = Drive { time: value }}
+    on.finish_typing={accept(value)}
+    on.slide_start={@before_slide = @drive}
+    on.take_back={@drive = @before_slide}
+  >
+    <p class="mistake" role="alert">
+      if @drive.mistyped is not none { "This {wait_range.demand()}" }
+    </p>
+  </Slider>
 }

@@ -1,6 +1,6 @@
 // Every rate, on a slider.
 import ../rules/rates { Group, Rate }
-import ./slider { RateSlider }
+import ./day_slider { RateSlider }
 
 pub view Assumptions() {
   <p class="note">

@@ -25,6 +25,3 @@
   cursor: ew-resize;
   touch-action: pan-y pinch-zoom;
 }
-
-/* This comes and goes as a button is pressed. It always has its room, or the press would miss. */
-.mistake { grid-column: 1 / -1; min-height: 2lh; margin: 0; color: var(--short); font-size: 12px; line-height: 15px }

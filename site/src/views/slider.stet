@@ -1,73 +1,58 @@
-// An amount to drag, or to type exactly.
-import widgets/toasts
-import ../changes { Setting }
-import ../history { Gesture }
+// An amount to drag, or to type exactly. This only reports what she does. day_slider.stet makes
+// that a change to the day, and add_dog.stet keeps it in the new dog's form.
 import ../presses/touching
-import ../rules/rates { Rate }
+import ../rules/stops { longest_wait }
 import ../rules/units { Unit }
-import ../today
 import ./sliding
 import ./typed_field { TypedField }
 
-// A typed figure that's refused gives way to the amount that's still in force. In a form, none is
-// in force yet, so what she typed stays, with the reason, until she gives a good one.
+// The amounts that a slider takes. A drag goes by notches, but a typed figure needn't.
+pub data Range { unit: Unit, low: Int, high: Int, notch: Int }
+
+pub const wait_range = Range { unit: :minutes, low: 0, high: longest_wait, notch: 10 }
+
+pub fn Range.parse(self, typed: Str) -> Int? {
+  number = try @unit.parse(typed)
+  if @low <= number <= @high { number } else { none }
+}
+
+// Why a figure was refused, as the end of a sentence.
+pub fn Range.demand(self) -> Text {
+  kind = if @unit.has_tenths { "a number with at most one decimal" } else { "a whole number" }
+  "has to be {kind}, from {@unit.digits(@low)} to {@unit.show(@high)}."
+}
+
+// The amount at the notch that's nearest to this share of the way along.
+fn Range.at(self, share: F64) -> Int {
+  notches = (@high - @low) / @notch
+  @low + @notch * (share * F64(notches)).round().to_int_clamped(0, notches)
+}
+
+// The knob is at `amount`, and the field shows `text`. A finger's slide begins with
+// `on.slide_start`, and if `on.take_back` follows, its moves weren't meant. Moves that have no
+// `on.gesture_end` between them are one drag or one run of keys.
 pub view Slider(
   label: Str,
-  unit: Unit,
+  range: Range,
   amount: Int,
-  low: Int,
-  high: Int,
-  step: Int,
-  is_in_form: Bool = false,
-  on.set: Setting,
-  on.refuse,
+  text: Str,
+  is_invalid: Bool = false,
+  children: view(),
+  on.move: Int,
+  on.finish_typing: Text,
+  on.slide_start,
+  on.take_back,
+  on.gesture_end,
 ) {
-  var gesture: Gesture? = none
-  var mistyped: Text? = none
-  var before_slide: (Int, Text?) = (amount, none)
   live finger = sliding.slide(
-    on.start: @before_slide = (amount, @mistyped),
+    on.start: on.slide_start(),
     on.slide: slide_to(value),
-    on.take_back: take_back(),
+    on.take_back: on.take_back(),
   )
-  live kind = if unit.has_tenths { "a number with at most one decimal" } else { "a whole number" }
-  live demand = "has to be {@kind}, from {unit.digits(low)} to {unit.show(high)}."
-
-  fn set(number: Int, part_of: Gesture) {
-    @mistyped = none
-    on.set(Setting { amount: number, gesture: part_of })
-  }
-
-  fn current_gesture() -> Gesture {
-    current = @gesture else history.new_gesture()
-    @gesture = current
-    current
-  }
 
   fn slide_to(share: F64) {
-    notches = (high - low) / step
-    number = low + step * (share * F64(notches)).round().to_int_clamped(0, notches)
-    if number != amount { set(number, current_gesture()) }
-  }
-
-  fn take_back() {
-    if is_in_form {
-      set(@before_slide.0, current_gesture())
-      @mistyped = @before_slide.1
-      if @mistyped is not none { on.refuse() }
-    } else {
-      changes.take_back(current_gesture())
-    }
-  }
-
-  fn accept(typed: Str) {
-    if unit.parse(typed) is some(number) and low <= number <= high {
-      // Another spelling of the same amount is no change, so it gives no dog its own rinse time.
-      if number != amount or @mistyped is not none { set(number, history.new_gesture()) }
-    } else {
-      if is_in_form { @mistyped = typed } else { toasts.show("{label} {@demand}", kind: :warning) }
-      on.refuse()
-    }
+    number = range.at(share)
+    if number != amount { on.move(number) }
   }
 
   <div class="slider">
@@ -77,50 +62,34 @@ pub view Slider(
         class="figure"
         inputmode="decimal"
         aria-label="{label}, typed"
-        aria-invalid={@mistyped is not none}
-        text={@mistyped else unit.digits(amount)}
-        on.finish={accept(value)}
+        aria-invalid={is_invalid}
+        text={text}
+        on.finish={on.finish_typing(value)}
       />
-      <small>{unit.symbol.trim()}</small>
+      <small>{range.unit.symbol.trim()}</small>
     </span>
     <input
       type="range"
       aria-label={label}
-      aria-valuetext={unit.show(amount)}
-      min={low}
-      max={high}
-      step={step}
+      aria-valuetext={range.unit.show(amount)}
+      min={range.low}
+      max={range.high}
+      step={range.notch}
       value={amount}
       // The browser would move the slider to any touch, so a finger goes by `sliding` instead.
-      on.input={if not touching.is_touching { set(value, current_gesture()) }}
+      on.input={if not touching.is_touching { on.move(value) }}
       on.pointerdown={
-        @gesture = none
+        on.gesture_end()
         @finger.land(event)
       }
       on.pointermove={@finger.follow(event)}
       on.pointerup={
         @finger.lift()
-        @gesture = none
+        on.gesture_end()
       }
       on.pointercancel={@finger.cancel()}
-      on.blur={@gesture = none}
+      on.blur={on.gesture_end()}
     />
-    if is_in_form {
-      <p class="mistake" role="alert">
-        if @mistyped is not none { "This {@demand}" }
-      </p>
-    }
+    children()
   </div>
-}
-
-pub view RateSlider(rate: Rate) {
-  <Slider
-    label={rate.label}
-    unit={rate.unit}
-    amount={today.day.rates.get(rate)}
-    low={rate.low}
-    high={rate.high}
-    step={rate.step}
-    on.set={changes.set_rate(rate, value)}
-  />
 }

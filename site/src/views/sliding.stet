@@ -2,6 +2,8 @@
 // zooming.
 import ../presses/fingers
 
+// Stet's look makes a slider's knob 1rem wide, which is 16 px at a browser's usual text size. The
+// knob stays inside the track, so its middle stops half of this short of each end.
 const knob_width = 16.0
 
 type Contact = away | landed(id: Int, x: F64, y: F64) | sliding(id: Int)

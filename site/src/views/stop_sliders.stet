@@ -1,23 +1,21 @@
 // The sliders that belong to one stop, and leave her usual figures alone.
-import ../changes { Setting }
-import ../rules/stops { Stop, longest_rinse, longest_wait }
+import ../changes
+import ../rules/stops { Stop, longest_rinse }
 import ../rules/units { Unit }
 import ../rules/usage
 import ../today
-import ./slider { Slider }
+import ./day_slider { DaySlider }
+import ./slider { Range, wait_range }
 
 pub view RinseSlider(stop: Stop) {
   :dog(dog) = stop.purpose else return
   usual = Unit.minutes.show(usage.usual_rinse_time(today.day.rates, dog))
 
   <div class="own-rinse">
-    <Slider
+    <DaySlider
       label="{dog.name}'s rinse time"
-      unit={:minutes}
+      range={Range { unit: :minutes, low: 1, high: longest_rinse, notch: 1 }}
       amount={usage.rinse_time(today.day.rates, dog)}
-      low={1}
-      high={longest_rinse}
-      step={1}
       on.set={changes.set_own_rinse(stop.id, value)}
     />
     <p class="note">
@@ -34,29 +32,21 @@ pub view RinseSlider(stop: Stop) {
 }
 
 pub view DriveSlider(stop: Stop) {
-  <WaitSlider label="Drive here" amount={stop.drive} on.set={changes.set_drive(stop.id, value)}/>
+  <DaySlider
+    label="Drive here"
+    range={wait_range}
+    amount={stop.drive}
+    on.set={changes.set_drive(stop.id, value)}
+  />
 }
 
 pub view PlugSlider(stop: Stop) {
   :refill(service) = stop.purpose else return
 
-  <WaitSlider
+  <DaySlider
     label="Plugged in"
+    range={wait_range}
     amount={service.plugged_in}
     on.set={changes.set_plugged_in(stop.id, value)}
-  />
-}
-
-pub view WaitSlider(label: Str, amount: Int, is_in_form: Bool = false, on.set: Setting, on.refuse) {
-  <Slider
-    label={label}
-    unit={:minutes}
-    amount={amount}
-    low={0}
-    high={longest_wait}
-    step={10}
-    is_in_form={is_in_form}
-    on.set={on.set(value)}
-    on.refuse={on.refuse()}
   />
 }

@@ -3,7 +3,7 @@ import ../rules/equations { Equation, Term }
 import ../rules/levels { Resource }
 import ../rules/steps { Point }
 import ../selection
-import ./slider { RateSlider }
+import ./day_slider { RateSlider }
 import ./stop_sliders { DriveSlider, PlugSlider, RinseSlider }
 
 pub view Sum(equation: Equation, resource: Resource) {

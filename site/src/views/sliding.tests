@@ -1,7 +1,8 @@
 import json
 import test_tabs { BrowserTab, css }
-import ../helpers { along, headline, phone, share_for, small_phone }
+import ../helpers { along, drag_through, headline, phone, share_for, small_phone }
 import ../rules/helpers as days { sample_with }
+import ../rules/rates { Rate }
 
 with test_tabs
 
@@ -80,6 +81,22 @@ test "any kind of slider follows a finger that moves along it" {
   tab.finger_up()
   expect tab.value(slider) == tab.attribute(slider, "min")
   expect tab.value("{slider}, typed") == "0.{tab.value(slider)}"
+}
+
+// The browser places the knob for a mouse, so this fails if `knob_width` is no longer the knob's.
+test "a finger's slide and a mouse's click give the same figure at the same place" {
+  tab = small_phone.open_inspector()
+  rinse = "Moose's rinse time"
+  for share in [0.0, 0.1, 0.9] {
+    drag_through(tab, rinse, [share])
+    clicked = tab.value(rinse)
+    tab.finger_down(rinse, along(tab, rinse, 0.5), 12.0)
+    tab.finger_move(rinse, along(tab, rinse, 0.7), 12.0)
+    expect tab.value(rinse) != clicked
+    tab.finger_move(rinse, along(tab, rinse, share), 12.0)
+    tab.finger_up()
+    expect tab.value(rinse) == clicked
+  }
 }
 
 // The first finger is on the slider's track, and the second on its name or on the track too.
