@@ -77,6 +77,8 @@ pub fn names(tab: BrowserTab) -> List<Text> { tab.texts(css(".stop strong")) }
 
 pub fn outcomes(tab: BrowserTab) -> List<Text> { tab.texts(css(".outcome")) }
 
+pub fn plan_lines(tab: BrowserTab) -> List<Text> { tab.texts(css(".stop-plan li")) }
+
 // The answer of each sum in the inspector.
 pub fn answers(tab: BrowserTab) -> List<Text> { tab.texts(css(".sum strong")) }
 
@@ -120,4 +122,29 @@ pub fn shown_and_saved(tab: BrowserTab) -> (Text, Text?) {
   // A trace shows its figure under the pointer, unless a menu covers the page.
   if not tab.is_visible(css("[role=menu]")) { tab.hover(css("h1")) }
   (tab.screen(), tab.stored(:local, "day"))
+}
+
+// The first finger is on the slider's track, and the second on its name or on the track too.
+pub type Touch =
+  | land
+  | move(F64, F64)
+  | lift
+  | other_beside
+  | other_on_track
+  | other_lift
+  | interrupt
+
+pub fn touch(tab: BrowserTab, slider: Str, touches: [Touch]) {
+  name = css(`.slider:has([aria-label="` + slider + `"]) .name`)
+  for it in touches {
+    match it {
+      :land => tab.finger_down(slider, 150.0, 12.0)
+      :move(across, down) => tab.finger_move(slider, 150.0 + across, 12.0 + down)
+      :lift => tab.finger_up()
+      :other_beside => tab.finger_down(name, 5.0, 2.0, finger: 2)
+      :other_on_track => tab.finger_down(slider, 60.0, 12.0, finger: 2)
+      :other_lift => tab.finger_up(finger: 2)
+      :interrupt => tab.cancel_touch()
+    }
+  }
 }

@@ -95,3 +95,16 @@ test "a run of keys ends when she leaves the slider, and a new change leaves not
   for _ in 0..2 { tab.click("Undo") }
   expect figures(tab, sliders) == ["3.5", "1500"] and tab.is_disabled("Undo")
 }
+
+test "the verdict follows a drag before it's let go, and one undo takes back the whole drag" {
+  tab = desktop.open_assumptions()
+  tab.point_at("Sprayer flow", 80.0, 12.0)
+  tab.pointer_down()
+  for x in [120.0, 60.0, 20.0] { tab.point_at("Sprayer flow", x, 12.0) }
+  expect headline(tab) == "You can finish every dog and keep your reserve"
+  tab.pointer_up()
+  tab.click("Undo")
+  expect tab.value("Sprayer flow, typed") == "3.5" and tab.is_disabled("Undo")
+  tab.press("ctrl+shift+z")
+  expect headline(tab) == "You can finish every dog and keep your reserve"
+}

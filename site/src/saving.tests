@@ -1,71 +1,95 @@
+// Loading and saving the day. other_tabs.tests has the rest of saving.stet's tests.
 import json
 import test_tabs { css, open_tab }
-import ./helpers { card, names }
-import ./rules/stops { Dog }
+import ./helpers { desktop, enter_figure, gauges, names, open_saved, reason, score }
 
 with test_tabs
 
-test "Undo in a tab that slept through another tab's change doesn't erase that change" {
-  tab = open_tab("/")
+// This is written out, so that it stays as the page once saved it.
+const ferns_day = `{"rates":{"chosen":[["flow",42]]},"stops":[`
+  + `{"id":1,"drive":100,"purpose":{"dog":{"name":"Fern","size":"large","coat":"long",`
+  + `"dirt":"grubby","own_rinse":40,"no_stop_before":true}}},`
+  + `{"id":2,"drive":50,"purpose":{"refill":`
+  + `{"fills_fresh":false,"empties_waste":true,"plugged_in":55}}}]}`
+
+test "a day that was saved with every kind of field still loads, and so does the percent switch" {
+  tab = desktop.open()
+  tab.store(:local, "battery_in_percent", "true")
+  tab.store(:local, "day", ferns_day)
+  tab.reload()
+  expect tab.count(css(".verdict .alert")) == 0 and gauges(tab)[2] == "100%"
+  expect tab.texts(css(".stop"))
+    == ["Fern Large, grubby long coat Safe to start", "Refill stop empty waste charge 5.5 min"]
+  expect reason(tab)
+    == "The round ends with 108.5 L of fresh water, 0.0 L in the waste tank and 4408 Wh in the battery."
+}
+
+test "text that can't be read stays until her next change, and is then kept aside" {
+  tab = desktop.open()
+  tab.store(:local, "day", "not a day")
+  tab.reload()
+  expect tab.count(css(".verdict .alert")) == 1 and score(tab) == "4/6"
+  expect tab.stored(:local, "day") == "not a day"
+
+  enter_figure(tab, "Sprayer flow", "2")
+  expect tab.count(css(".verdict .alert")) == 0 and tab.stored(:local, "day.unread") == "not a day"
+  tab.reload()
+  tab.click("Assumptions")
+  expect tab.value("Sprayer flow, typed") == "2.0" and score(tab) == "6/6"
+}
+
+test "a saved day that can't be read gives way to the sample, and she's told" {
+  tab = open_saved("not a day")
+  expect names(tab).size == 6
+  expect tab.has_text(css("main"), "Your saved day couldn't be read")
+}
+
+test "a tab that's open when the saved day is damaged keeps its own, and a change saves that" {
+  saved = json.encode(sample_day()).replace("Biscuit", "Fern")
+  tab = open_saved(saved)
+  tab.store(:local, "day", saved[1..])
+  expect tab.texts(css(".verdict .alert"))
+    == ["Your saved day couldn't be read, so this is the last one that this tab saw."]
   tab.type("Sprayer flow", "20")
-  tab.store(:local, "day", json.encode(sample_day()).replace("Biscuit", "Fern"), is_heard: false)
-  tab.click("Undo")
+  expect tab.count(css(".verdict .alert")) == 0
+  tab.reload()
   expect names(tab)[0] == "Fern"
 }
 
-// Fern has the id that Biscuit has in the sample.
-fn another_day() -> Text {
-  var day = sample_day()
-  day.clear_round()
-  day.set_rate(:flow, 50)
-  _ = day.add(0, 50, :dog(Dog { name: "Fern", size: :large, coat: :long, dirt: :muddy }))
-  json.encode(day)
-}
-
-test "no control changes a day that she hasn't seen, and each one shows her that day" {
+test "however a saved day is damaged, she either has her own tank or is told that she hasn't" (
+  place: u16,
+  length: u8,
+  is_already_open: Bool,
+) {
   set_time_limit(120s)
-  tab = open_tab("/")
-  for step in [card("Biscuit"), "Small", "Wire", "Undo"] { tab.click(step) }
-  tab.store(:local, "day", another_day(), is_heard: false)
+  var day = sample_day()
+  day.set_rate(:fresh_tank, 900)
+  for id in 2..=6 { day.remove(id) }
+  saved = json.encode(day)
+  start = place % saved.size
+  damaged = "{saved[..start]}{saved[min(start + length % 8, saved.size)..]}"
 
-  controls: List<List<Text>> = [
-    ["Undo"],
-    ["Redo"],
-    ["Giant"],
-    ["Remove Biscuit"],
-    ["Biscuit's rinse time"],
-    ["Drive here"],
-    ["No stop before this dog"],
-    ["Fresh water reserve"],
-    ["Try a refill before Olive"],
-    ["Add a dog", "Add to the round"],
-    ["Start over", "Clear the round for a new day"],
-    ["Start over", "Go back to the sample round"],
-    ["Start over", "Go back to the sample assumptions"],
-  ]
-  for step in controls[each(0..controls.size)] { tab.click(step) }
-  expect tab.stored(:local, "day") == another_day()
-  expect names(tab) == ["Fern"] and tab.has_text(css(".toast"), "another tab")
-  expect tab.count(css("[aria-label=Undo]:disabled, [aria-label=Redo]:disabled")) == 2
+  tab = open_saved(if is_already_open { saved } else { damaged })
+  if is_already_open { tab.store(:local, "day", damaged) }
+  is_told = tab.has_text(css("main"), "Your saved day couldn't be read")
+  expect is_told == (json.try_decode<Day>(damaged) is none)
+
+  // A tab that's already open keeps the last day that it could read.
+  is_sample = is_told and not is_already_open
+  expect is_sample == (tab.texts(css(".capacity"))[0] == "of 140.0 L")
+  expect is_sample == tab.has_text(css("main"), "this is the sample")
 }
 
-test "a tab that slept through a save shows it when she comes back" {
-  tab = open_tab("/")
-  tab.hide()
-  tab.store(:local, "day", another_day(), is_heard: false)
-  tab.show()
-  expect names(tab) == ["Fern"]
+test "a saved day in which Biscuit has Moose's id doesn't give Biscuit his trouble" {
+  tab = open_saved(json.encode(sample_day()).replace(`"id":1`, `"id":4`))
+  expect tab.texts(css(".stop"))[0] == "Biscuit Medium, tidy curly coat Safe to start"
 }
 
-test "a new dog stays in its form if the tab turns out to be behind" {
-  tab = open_tab("/")
-  tab.click("Add a dog")
-  tab.type("Name", "Bear")
-  tab.store(:local, "day", another_day(), is_heard: false)
-  for _ in 0..2 { tab.click("Add to the round") }
-  expect names(tab) == ["Fern", "Bear"]
-  tab.click("Undo")
-  expect names(tab) == ["Fern"]
+test "a saved day with the largest id there is still takes a refill" {
+  saved = json.encode(sample_day()).replace("Biscuit", "Fern")
+  tab = open_saved(saved.replace(`"id":1`, `"id":9223372036854775807`))
+  tab.click("Try a refill before Juno")
+  expect names(tab)[..3] == ["Fern", "Refill stop", "Juno"]
 }
 
 test "changes that can't be saved stay on the page, and she's told" {

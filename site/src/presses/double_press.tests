@@ -1,7 +1,8 @@
 // test/gestures.py has the double taps, and a double click that drags.
 import test_tabs { css }
 import ../helpers {
-  card, desktop, drawer_handle, names, narrow_window, open_sample_with, outcomes, shown_and_saved,
+  card, desktop, drawer_handle, names, narrow_window, open_sample_with, outcomes, plan_lines,
+  shown_and_saved,
 }
 
 with test_tabs
@@ -71,5 +72,5 @@ test "a double click adds one refill" {
 test "a double click that opens a plan doesn't use it" {
   tab = narrow_window.open()
   tab.double_click("Plan my stops")
-  expect tab.count(css(".stop-plan li")) == 1 and names(tab).size == 6
+  expect plan_lines(tab).size == 1 and names(tab).size == 6
 }

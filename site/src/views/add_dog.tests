@@ -1,5 +1,5 @@
 import test_tabs { BrowserTab, css, open_tab }
-import ../helpers { gauges, names }
+import ../helpers { gauges, names, small_phone, touch }
 
 with test_tabs
 
@@ -139,4 +139,14 @@ test "a drag puts right a mistyped drive whose field she hasn't left" {
   expect not tab.has_text(css("dialog"), "has to be")
   tab.click("Add to the round")
   expect tab.value("Drive here, typed") == minutes
+}
+
+test "a pinch on the new dog's drive doesn't put right a figure that she mistyped" {
+  tab = small_phone.open_inspector()
+  tab.tap("Add a dog")
+  drive = "Drive from the last stop"
+  tab.type("{drive}, typed", "2x")
+  touch(tab, drive, [:land, :move(30.0, 0.0), :other_beside, :lift, :other_lift])
+  tab.tap("Add to the round")
+  expect tab.value("{drive}, typed") == "2x" and tab.has_text(css("dialog"), "has to be")
 }

@@ -68,15 +68,6 @@ test "a dog keeps its own rinse time until it's put back on the usual one" {
   expect tab.value("Moose's rinse time, typed") == "13.5"
 }
 
-test "a figure that's typed and left for another point goes to the dog that it was typed for" {
-  tab = open_tab("/")
-  tab.type("Moose's rinse time, typed", "4")
-  tab.click("Fresh water at Juno · Rinse")
-  expect tab.value("Juno's rinse time, typed") == "10.5"
-  tab.click("Fresh water at Moose · Rinse")
-  expect tab.value("Moose's rinse time, typed") == "4.0"
-}
-
 test "a longer drive charges the battery, but not past full" {
   tab = open_tab("/")
   tab.click("Battery at Juno · Drive")

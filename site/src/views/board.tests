@@ -98,3 +98,9 @@ test "the round scrolls to that dog when the window narrows, but not when only i
   tab.resize(390, 700)
   expect is_card_in_sight(tab, "Biscuit")
 }
+
+test "a round that's wider than the screen scrolls to a new dog" {
+  tab = narrow_window.open()
+  for step in ["Add a dog", "Add to the round"] { tab.click(step) }
+  expect tab.bounding_box("Fresh water at Dog 7 · Blow-dry").x < 390.0
+}

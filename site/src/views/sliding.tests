@@ -1,7 +1,5 @@
-import json
 import test_tabs { BrowserTab, css }
-import ../helpers { along, drag_through, headline, phone, share_for, small_phone }
-import ../rules/helpers as days { sample_with }
+import ../helpers { Touch, along, drag_through, headline, phone, share_for, small_phone, touch }
 import ../rules/rates { Rate }
 
 with test_tabs
@@ -99,9 +97,6 @@ test "a finger's slide and a mouse's click give the same figure at the same plac
   }
 }
 
-// The first finger is on the slider's track, and the second on its name or on the track too.
-type Touch = land | move(F64, F64) | lift | other_beside | other_on_track | other_lift | interrupt
-
 // Whatever the fingers do, short of one of them sliding along by itself from start to end.
 const non_slides: List<List<Touch>> = [
   [:land, :lift],
@@ -115,21 +110,6 @@ const non_slides: List<List<Touch>> = [
   [:land, :move(30.0, 0.0), :other_beside, :move(60.0, 0.0), :lift, :other_lift],
   [:land, :move(30.0, 0.0), :other_on_track, :lift, :other_lift],
 ]
-
-fn touch(tab: BrowserTab, slider: Str, touches: [Touch]) {
-  name = css(`.slider:has([aria-label="` + slider + `"]) .name`)
-  for it in touches {
-    match it {
-      :land => tab.finger_down(slider, 150.0, 12.0)
-      :move(across, down) => tab.finger_move(slider, 150.0 + across, 12.0 + down)
-      :lift => tab.finger_up()
-      :other_beside => tab.finger_down(name, 5.0, 2.0, finger: 2)
-      :other_on_track => tab.finger_down(slider, 60.0, 12.0, finger: 2)
-      :other_lift => tab.finger_up(finger: 2)
-      :interrupt => tab.cancel_touch()
-    }
-  }
-}
 
 test "no touch but one finger's slide changes any kind of slider, or what Undo and Redo would do" {
   set_time_limit(120s)
@@ -151,22 +131,4 @@ fn state(tab: BrowserTab, slider: Str) -> (List<Text>, List<Text?>, Text?) {
     ["Undo", "Redo"].map(name => tab.attribute(css("[aria-label={name}]"), "disabled")),
     tab.stored(:local, "day"),
   )
-}
-
-test "a pinch on the new dog's drive doesn't put right a figure that she mistyped" {
-  tab = open_phone_at(["Add a dog"])
-  drive = "Drive from the last stop"
-  tab.type("{drive}, typed", "2x")
-  touch(tab, drive, [:land, :move(30.0, 0.0), :other_beside, :lift, :other_lift])
-  tab.tap("Add to the round")
-  expect tab.value("{drive}, typed") == "2x" and tab.has_text(css("dialog"), "has to be")
-}
-
-test "a slide that's taken back doesn't erase what another tab has saved meanwhile" {
-  tab = small_phone.open_inspector()
-  theirs = json.encode(sample_with([(:flow, 20)]))
-  touch(tab, "Sprayer flow", [:land, :move(30.0, 0.0)])
-  tab.store(:local, "day", theirs, is_heard: each(true, false))
-  touch(tab, "Sprayer flow", [:other_beside, :lift, :other_lift])
-  expect tab.stored(:local, "day") == theirs and tab.value("Sprayer flow, typed") == "2.0"
 }

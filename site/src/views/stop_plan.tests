@@ -1,20 +1,16 @@
-import json
 import test_tabs { BrowserTab, css, open_tab }
 import ../helpers {
-  card, desktop, enter_figure, headline, mark, names, open_day, open_sample_with, reason, said,
-  score,
+  card, desktop, enter_figure, headline, mark, names, open_day, open_sample_with, plan_lines,
+  reason, said, score,
 }
 import ../rules/day { sample_day }
 import ../rules/helpers as days { repeated, sample_with }
-import ../rules/rates { Amount, Rate }
 
 with test_tabs
 
-fn lines(tab: BrowserTab) -> List<Text> { tab.texts(css(".stop-plan li")) }
-
 fn open_plan(tab: BrowserTab) -> List<Text> {
   tab.click("Plan my stops")
-  lines(tab)
+  plan_lines(tab)
 }
 
 fn summary(tab: BrowserTab) -> Text { said(tab, ".stop-plan .summary") }
@@ -192,39 +188,4 @@ test "on a phone, a long plan opens at its top, with its buttons on the screen" 
 
   tab.tap("Use this plan")
   expect headline(tab) == "You can finish every dog and keep your reserve"
-}
-
-const with_a_smaller_battery: List<Text> = ["New stop before Moose needed for Moose 23 min"]
-
-fn save_elsewhere(tab: BrowserTab, rate: Rate, amount: Amount, is_heard: Bool = true) {
-  tab.store(:local, "day", json.encode(sample_with([(rate, amount)])), is_heard: is_heard)
-}
-
-test "an open plan follows another tab's change, and goes if every dog is then safe" {
-  tab = open_tab("/")
-  tab.click("Plan my stops")
-  save_elsewhere(tab, :battery, 3900)
-  expect lines(tab) == with_a_smaller_battery
-  save_elsewhere(tab, :flow, 20)
-  expect tab.count(css("dialog")) == 0
-  save_elsewhere(tab, :flow, 35)
-  expect tab.count(css("dialog")) == 0 and tab.is_visible("Plan my stops")
-}
-
-test "a tab that slept through a change plans for the day that's saved" {
-  tab = open_tab("/")
-  save_elsewhere(tab, :battery, 3900, is_heard: false)
-  expect open_plan(tab) == with_a_smaller_battery and tab.has_text(css(".toast"), "another tab")
-}
-
-test "a plan isn't used if the day turns out to have changed, and the new plan is shown" {
-  tab = open_tab("/")
-  tab.click("Plan my stops")
-  save_elsewhere(tab, :battery, 3900, is_heard: false)
-  saved = tab.stored(:local, "day")
-  tab.click("Use this plan")
-  expect tab.stored(:local, "day") == saved and tab.has_text(css(".toast"), "another tab")
-  expect lines(tab) == with_a_smaller_battery
-  tab.click("Use this plan")
-  expect score(tab) == "6/6"
 }
