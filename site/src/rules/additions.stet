@@ -1,5 +1,7 @@
 // What a plan may add to a day, and what would come of it. A list of additions has one for each of
 // today's stops.
+//
+// planner.stet says how this fits in with the rest of the planner.
 import ./day { Day }
 import ./forecast { forecast }
 import ./levels { Levels, at_departure }
@@ -38,25 +40,27 @@ pub spec fn count_new_stops(additions: [Addition]) -> Int {
   additions.count(addition => addition.is_new_stop)
 }
 
-// The most that a plan may do at one stop.
-pub fn fullest(day: Day, position: Size) -> Addition {
+// The most that a plan may add at one stop. Unless it `may_stop`, that leaves out a new stop.
+pub fn fullest(day: Day, position: Size, may_stop: Bool = true) -> Addition {
   require position < day.stops.size
   claim never panics
-  claim is_allowed(day, position, result)
+  claim is_allowed(day, position, result) and (may_stop or not result.is_new_stop)
   claim every other: Addition {
-    if is_allowed(day, position, other) { is_at_most(other, result) }
+    if is_allowed(day, position, other) and (may_stop or not other.is_new_stop) {
+      is_at_most(other, result)
+    }
   }
 
   if day.stops[position].purpose is :refill(service) {
     Addition { minutes: (longest_wait - service.plugged_in) / tenths_in_a_minute }
-  } else if day.gap_before(position) == :open {
+  } else if may_stop and day.gap_before(position) == :open {
     Addition { is_new_stop: true, minutes: most_minutes }
   } else {
     Addition {}
   }
 }
 
-pub fn all_to_the_full(day: Day) -> List<Addition> {
+pub fn fullest_everywhere(day: Day) -> List<Addition> {
   claim result.size == day.stops.size
   claim every position, addition in result { addition == fullest(day, position) }
 

@@ -14,7 +14,7 @@ fn day_with_a_refill_and_a_mark() -> Day {
 
 test "a plan may stop in each open gap, and add whole minutes to her own stops up to 180.0" {
   (nothing, stop) = (Addition {}, Addition { is_new_stop: true, minutes: 180 })
-  expect all_to_the_full(day_with_a_refill_and_a_mark())
+  expect fullest_everywhere(day_with_a_refill_and_a_mark())
     == [nothing, stop, Addition { minutes: 174 }, nothing, stop, nothing, stop]
 }
 
@@ -38,7 +38,7 @@ test "the dogs that would be skipped are the ones that the changed day skips" (
   picks: List<u8>,
 ) {
   day = varied_day(rates, stops)
-  var additions = all_to_the_full(day)
+  var additions = fullest_everywhere(day)
   for i, pick in picks[..min(picks.size, additions.size)] {
     additions[i].minutes = min(additions[i].minutes, pick)
     if pick % 3 == 0 { additions[i] = Addition {} }

@@ -1,12 +1,22 @@
 // A plan of her stops for the whole day, and what she's told about it.
+//
+// The planner is five files. Read `plan_stops` here first, and then the others in this order, in
+// which each builds on those before it:
+//
+//   additions.stet   What a plan may add at each stop. The most that it may add is the `fullest`.
+//   reach.stet       Which dogs would be safe with the fullest additions. A plan saves just those.
+//   routes.stet      Where the new stops go, with every stop still at its fullest.
+//   search.stet      Takes those stops, and cuts each down to the fewest minutes.
+//
+// This file turns the additions that are left into the changed day, and the lines that she reads.
 import ./additions {
   Addition, are_allowed, day_with, forecast_agrees, has_just, moved, skipped_with, skips,
 }
 import ./day { Day }
 import ./forecast { count_safe, forecast }
-import ./reach { find_unreached, is_out_of_reach, saves_no_others, tells_the_reach, would_do }
+import ./positions { find_lost }
+import ./reach { dogs_out_of_reach, is_out_of_reach, saves_no_others, tells_the_reach, would_do }
 import ./search { best_additions, is_best }
-import ./visits { Visit }
 
 // A stop that a plan adds or lengthens, and the dog that it's needed for.
 pub data Line { key position: Size, addition: Addition, needed_for: Size }
@@ -14,25 +24,6 @@ pub data Line { key position: Size, addition: Addition, needed_for: Size }
 // A plan turns the day `before` into the day `after`, and all of its positions are in `before`.
 // `lost` has the dogs that are safe now and wouldn't be.
 pub data Plan { before: Day, after: Day, lines: List<Line>, safe_dogs: Size, lost: List<Size> }
-
-spec fn is_ascending(positions: [Size]) -> Bool {
-  every i in 1..positions.size { positions[i - 1] < positions[i] }
-}
-
-// The positions of the dogs that would be skipped even with all that a plan may do.
-pub fn out_of_reach(day: Day) -> List<Size> {
-  claim is_ascending(result) and every position in result { position < day.stops.size }
-  claim every position in 0..day.stops.size {
-    result.has(position) == is_out_of_reach(day, position)
-  }
-
-  var positions = List<Size>()
-  for position, is_unreached in find_unreached(day) {
-    if is_unreached { positions.push(position) }
-  }
-
-  positions
-}
 
 // Whether `dog` is the first within reach that would be skipped without the addition at `position`.
 spec fn is_needed_for(day: Day, additions: [Addition], position: Int, dog: Int) -> Bool {
@@ -44,15 +35,15 @@ spec fn is_needed_for(day: Day, additions: [Addition], position: Int, dog: Int) 
   }
 }
 
-fn needed_for(day: Day, additions: [Addition], position: Size, unreached: [Bool]) -> Size {
+fn needed_for(day: Day, additions: [Addition], position: Size, out_of_reach: [Bool]) -> Size {
   proved require would_do(day, additions)
     and position < additions.size
-    and tells_the_reach(day, unreached)
+    and tells_the_reach(day, out_of_reach)
   claim is_needed_for(day, additions, position, result)
 
   without = additions[..position] + [Addition {}] + additions[position + 1..]
   for at, is_skipped in skipped_with(day, without) {
-    if is_skipped and not unreached[at] { return at }
+    if is_skipped and not out_of_reach[at] { return at }
   }
 
   panic("a plan has a line that no dog needs")
@@ -73,8 +64,8 @@ spec fn are_listed(day: Day, additions: [Addition], lines: [Line]) -> Bool {
     }
 }
 
-fn lines_of(day: Day, additions: [Addition], unreached: [Bool]) -> List<Line> {
-  proved require would_do(day, additions) and tells_the_reach(day, unreached)
+fn lines_of(day: Day, additions: [Addition], out_of_reach: [Bool]) -> List<Line> {
+  proved require would_do(day, additions) and tells_the_reach(day, out_of_reach)
   claim are_listed(day, additions, result)
 
   var lines = List<Line>()
@@ -83,28 +74,18 @@ fn lines_of(day: Day, additions: [Addition], unreached: [Bool]) -> List<Line> {
     lines.push(Line {
       position,
       addition,
-      needed_for: needed_for(day, additions, position, unreached),
+      needed_for: needed_for(day, additions, position, out_of_reach),
     })
   }
 
   lines
 }
 
-fn find_lost(day: Day, now: [Visit]) -> List<Size> {
-  proved require now.size == day.stops.size
-  claim every position in result { position < now.size }
-  claim every position, made in now {
-    result.has(position) == (not made.is_skipped and is_out_of_reach(day, position))
-  }
-
-  out_of_reach(day).filter(position => not now[position].is_skipped)
-}
-
 pub fn plan_stops(day: Day) -> Plan? {
   // There's a plan only if more dogs are within reach than are safe now. A refill stop is never
   // skipped, so that's when fewer dogs are out of reach than are skipped now.
-  claim if forecast(day) returns now and find_unreached(day) returns unreached {
-    (result is not none) == (unreached.count(it => it) < now.count(made => made.is_skipped))
+  claim if forecast(day) returns now and dogs_out_of_reach(day) returns out_of_reach {
+    (result is not none) == (out_of_reach.count(it => it) < now.count(made => made.is_skipped))
   }
 
   // It's the plan that the three rules choose, and it changes nothing but what it lists.
@@ -132,8 +113,8 @@ pub fn plan_stops(day: Day) -> Plan? {
   }
 
   now = forecast(day)
-  unreached = find_unreached(day)
-  if unreached.count(it => it) >= now.count(made => made.is_skipped) { return none }
+  out_of_reach = dogs_out_of_reach(day)
+  if out_of_reach.count(it => it) >= now.count(made => made.is_skipped) { return none }
 
   additions = best_additions(day)
   after = day_with(day, additions)
@@ -142,9 +123,9 @@ pub fn plan_stops(day: Day) -> Plan? {
   Plan {
     before: day,
     after,
-    lines: lines_of(day, additions, unreached),
+    lines: lines_of(day, additions, out_of_reach),
     safe_dogs: count_safe(forecast(after)),
-    lost: find_lost(day, now),
+    lost: find_lost(now, out_of_reach),
   }
 }
 

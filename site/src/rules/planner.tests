@@ -1,6 +1,7 @@
 import random
 import ./day { sample_day }
 import ./helpers { sample_with }
+import ./positions { positions_of }
 import ./rates { Rate }
 import ./stops { Coat, Dirt, Dog, DogSize, Refill }
 
@@ -111,9 +112,9 @@ test "every part of a plan agrees with a planner that tries every choice" {
   day = hard_day(u64(each(0..seeds)))
   safe_now = safe_dogs(day, [])
   within_reach = safe_dogs(day, every_choice(day).last() else panic("there's no choice"))
-  unreached = out_of_reach(day)
+  out_of_reach = positions_of(dogs_out_of_reach(day))
   for position, stop in day.stops {
-    expect unreached.has(position) == (stop.is_dog() and not within_reach.has(position))
+    expect out_of_reach.has(position) == (stop.is_dog() and not within_reach.has(position))
   }
 
   found = plan_stops(day)

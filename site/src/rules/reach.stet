@@ -1,6 +1,8 @@
 // Which dogs are within reach, and why doing more never costs one of them its turn.
+//
+// planner.stet says how this fits in with the rest of the planner.
 import ./additions {
-  Addition, all_to_the_full, are_allowed, fullest, is_allowed, is_at_most, levels_after,
+  Addition, fullest_everywhere, are_allowed, fullest, is_allowed, is_at_most, levels_after,
   skipped_with, skips, visit_with,
 }
 import ./day { Day }
@@ -38,16 +40,16 @@ pub spec fn would_do(day: Day, additions: [Addition]) -> Bool {
   additions.size == day.stops.size and saves_all_so_far(day, additions)
 }
 
-pub spec fn tells_the_reach(day: Day, unreached: [Bool]) -> Bool {
-  unreached.size == day.stops.size
-    and every position, is_unreached in unreached { is_unreached == is_out_of_reach(day, position) }
+pub spec fn tells_the_reach(day: Day, out_of_reach: [Bool]) -> Bool {
+  out_of_reach.size == day.stops.size
+    and every position, is_out in out_of_reach { is_out == is_out_of_reach(day, position) }
 }
 
-// Whether each of today's stops is a dog that's out of reach.
-pub fn find_unreached(day: Day) -> List<Bool> {
+// Whether each of today's stops is a dog that would be skipped even with the fullest additions.
+pub fn dogs_out_of_reach(day: Day) -> List<Bool> {
   claim tells_the_reach(day, result)
 
-  full = all_to_the_full(day)
+  full = fullest_everywhere(day)
   prove every count in 0..=full.size { levels_after(day, full[..count]) == most_after(day, count) }
   skipped_with(day, full)
 }

@@ -1,6 +1,7 @@
 // Tries a refill stop in each open gap between two dogs.
 import ./day { Day }
 import ./forecast { count_safe, forecast, forecast_with_refill }
+import ./positions { find_lost }
 import ./visits { Visit }
 
 // `clear_run` is how many dogs would come before the first one that's skipped. `lost` has the
@@ -15,7 +16,7 @@ pub spec fn is_open_gap(day: Day, position: Int) -> Bool {
 }
 
 // Whether `lost` has just the dogs that are safe `now` and skipped `then`, once each and in order.
-spec fn are_the_losers(lost: [Size], now: [Visit], then: [Visit]) -> Bool {
+spec fn are_the_lost(lost: [Size], now: [Visit], then: [Visit]) -> Bool {
   (every at in lost { at < now.size })
     and (every i in 1..lost.size { lost[i - 1] < lost[i] })
     and every at, made in now {
@@ -25,24 +26,22 @@ spec fn are_the_losers(lost: [Size], now: [Visit], then: [Visit]) -> Bool {
     }
 }
 
-// `then` is the forecast with a refill at `position`, which moves each later stop along by one.
-fn find_losers(now: [Visit], then: [Visit], position: Size) -> List<Size> {
+// Which of today's stops are skipped in `then`. That's the forecast with a refill at `position`,
+// which moves each later stop along by one.
+fn skipped_in(now: [Visit], then: [Visit], position: Size) -> List<Bool> {
   proved require then.size == now.size + 1 and position <= now.size
-  proved require every at in 0..position { then[at] == now[at] }
   proved require every at, made in now {
     every i, later in then {
       (later.stop.id == made.stop.id) == (i == if at < position { at } else { at + 1 })
     }
   }
 
-  claim are_the_losers(result, now, then)
-
-  var lost = List<Size>()
-  for at in position..now.size {
-    if not now[at].is_skipped and then[at + 1].is_skipped { lost.push(at) }
+  claim result.size == now.size
+  claim every at, made in now {
+    result[at] == any later in then { later.stop.id == made.stop.id and later.is_skipped }
   }
 
-  lost
+  List.filled_by(now.size, at => then[if at < position { at } else { at + 1 }].is_skipped)
 }
 
 pub fn trials(day: Day) -> List<Trial> {
@@ -68,7 +67,7 @@ pub fn trials(day: Day) -> List<Trial> {
     if forecast(day) returns now
         and day.with_refill(trial.position) returns changed
         and forecast(changed) returns then {
-      are_the_losers(trial.lost, now, then)
+      are_the_lost(trial.lost, now, then)
     }
   }
 
@@ -79,7 +78,7 @@ pub fn trials(day: Day) -> List<Trial> {
     visits = forecast_with_refill(day, position)
     first_skipped = visits.find_where(visit => visit.is_skipped) else visits.size
     clear_run = visits[..first_skipped].count(visit => visit.stop.is_dog())
-    lost = find_losers(without, visits, position)
+    lost = find_lost(without, skipped_in(without, visits, position))
     tried.push(Trial { position, safe_dogs: count_safe(visits), clear_run, lost })
   }
 

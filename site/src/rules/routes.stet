@@ -3,6 +3,8 @@
 // Stopping only when she has to isn't enough, since a slow charger may need an early start. So this
 // follows every choice of stops through the round at once, and drops those that can't win. The
 // proof shows that whatever rival plan would do, some route always keeps up with it.
+//
+// planner.stet says how this fits in with the rest of the planner.
 import ./additions {
   Addition, are_allowed, count_new_stops, fullest, is_allowed, is_at_most, levels_after, visit_with,
 }
@@ -33,21 +35,6 @@ pub spec fn stops_no_worse(one: [Addition], other: [Addition]) -> Bool {
     or (count_new_stops(one) == count_new_stops(other) and stops_in(one) <= stops_in(other))
 }
 
-// The most that can be added at `position`, with or without a new stop.
-pub fn longest(day: Day, position: Size, is_stopping: Bool) -> Addition {
-  require position < day.stops.size
-  claim never panics
-  claim is_allowed(day, position, result)
-  claim every other: Addition {
-    if is_allowed(day, position, other) and other.is_new_stop == is_stopping {
-      is_at_most(other, result) and result.is_new_stop == is_stopping
-    }
-  }
-
-  most = fullest(day, position)
-  if most.is_new_stop == is_stopping { most } else { Addition {} }
-}
-
 // Whether the route gets past `count` stops, and its other fields are true of its additions.
 spec fn is_sound(day: Day, route: Route, count: Int) -> Bool {
   route.additions.size == count
@@ -55,7 +42,9 @@ spec fn is_sound(day: Day, route: Route, count: Int) -> Bool {
     and route.levels == levels_after(day, route.additions)
     and route.new_stops == count_new_stops(route.additions)
     and route.stops_before == stops_in(route.additions)
-    and every at, addition in route.additions { addition == longest(day, at, addition.is_new_stop) }
+    and every at, addition in route.additions {
+      addition == fullest(day, at, may_stop: addition.is_new_stop)
+    }
 }
 
 // Whether the route leaves her as much as the same part of a rival plan does, and ranks no lower.
@@ -66,15 +55,9 @@ spec fn keeps_up(day: Day, route: Route, rival: [Addition]) -> Bool {
 }
 
 // Takes `route` past the stop at `position`, unless that would skip a dog within reach.
-fn extended(
-  day: Day,
-  route: Route,
-  position: Size,
-  is_stopping: Bool,
-  is_unreached: Bool,
-) -> Route? {
+fn extended(day: Day, route: Route, position: Size, is_stopping: Bool, is_out: Bool) -> Route? {
   proved require position < day.stops.size and is_sound(day, route, position)
-  proved require is_unreached == is_out_of_reach(day, position)
+  proved require is_out == is_out_of_reach(day, position)
   claim if result is some(next) { is_sound(day, next, position + 1) }
   claim every rival: List<Addition> {
     if would_do(day, rival)
@@ -84,21 +67,21 @@ fn extended(
     }
   }
 
-  addition = longest(day, position, is_stopping)
+  addition = fullest(day, position, may_stop: is_stopping)
   if addition.is_new_stop != is_stopping { return none }
   made = visit_with(day, position, route.levels, addition)
   prove every rival: List<Addition> {
     if would_do(day, rival)
         and rival[position].is_new_stop == is_stopping
         and keeps_up(day, route, rival[..position]) {
-      (is_unreached or not made.is_skipped)
+      (is_out or not made.is_skipped)
         and has_as_much(made.leaving, levels_after(day, rival[..position + 1]))
     }
   } by {
     stays_ahead(day, route.additions, addition, rival)
   }
 
-  if made.is_skipped and not is_unreached { return none }
+  if made.is_skipped and not is_out { return none }
   Route {
     new_stops: route.new_stops + if is_stopping { 1 } else { 0 },
     additions: route.additions + [addition],
@@ -184,9 +167,9 @@ spec fn has_a_winner(day: Day, routes: [Route], count: Int) -> Bool {
 }
 
 // The routes that are still in the running after the stop at `position`.
-fn advanced(day: Day, routes: [Route], position: Size, is_unreached: Bool) -> List<Route> {
+fn advanced(day: Day, routes: [Route], position: Size, is_out: Bool) -> List<Route> {
   proved require position < day.stops.size and has_a_winner(day, routes, position)
-  proved require is_unreached == is_out_of_reach(day, position)
+  proved require is_out == is_out_of_reach(day, position)
   claim has_a_winner(day, result, position + 1)
   claim every route in result { ranks_no_lower(result[0], route) }
 
@@ -201,8 +184,8 @@ fn advanced(day: Day, routes: [Route], position: Size, is_unreached: Bool) -> Li
       }
     }
 
-    if extended(day, route, position, false, is_unreached) is some(next) { longer.push(next) }
-    if extended(day, route, position, true, is_unreached) is some(next) { longer.push(next) }
+    if extended(day, route, position, false, is_out) is some(next) { longer.push(next) }
+    if extended(day, route, position, true, is_out) is some(next) { longer.push(next) }
   }
 
   kept = contenders(longer)
@@ -232,20 +215,23 @@ proof fn one_still_keeps_up(day: Day, routes: [Route], kept: [Route], rival: [Ad
 }
 
 // The fewest new stops, each as late as it can be, and plugged in for as long as it can be.
-pub fn best_stops(day: Day, unreached: [Bool]) -> List<Addition> {
-  proved require tells_the_reach(day, unreached)
+pub fn best_stops(day: Day, out_of_reach: [Bool]) -> List<Addition> {
+  proved require tells_the_reach(day, out_of_reach)
   claim would_do(day, result)
-  claim every at, addition in result { addition == longest(day, at, addition.is_new_stop) }
+  claim every at, addition in result {
+    addition == fullest(day, at, may_stop: addition.is_new_stop)
+  }
+
   claim every rival: List<Addition> {
     if would_do(day, rival) { stops_no_worse(result, rival) }
   }
 
   var routes: List<Route> = [Route { levels: at_departure(day.rates) }]
-  for position, is_unreached in unreached {
+  for position, is_out in out_of_reach {
     invariant has_a_winner(day, routes, position)
     invariant every route in routes { ranks_no_lower(routes[0], route) }
 
-    routes = advanced(day, routes, position, is_unreached)
+    routes = advanced(day, routes, position, is_out)
   }
 
   prove every rival: List<Addition> {

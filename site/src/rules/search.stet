@@ -1,8 +1,10 @@
 // Finds the additions that make every dog within reach safe, and waste nothing: first where the new
 // stops go, and then how few minutes each stop needs.
+//
+// planner.stet says how this fits in with the rest of the planner.
 import ./additions { Addition, are_allowed, skipped_with, skips }
 import ./day { Day }
-import ./reach { find_unreached, is_out_of_reach, more_would_do, tells_the_reach, would_do }
+import ./reach { dogs_out_of_reach, is_out_of_reach, more_would_do, tells_the_reach, would_do }
 import ./routes { best_stops, stops_in, stops_no_worse }
 
 // Whether `less` has the same new stops as `more`, and no more minutes at any stop.
@@ -14,8 +16,8 @@ spec fn is_shortened(less: [Addition], more: [Addition]) -> Bool {
 
 // Gives the stop at `position` the fewest minutes with which no dog within reach is skipped. It can
 // halve the range each time, since more minutes never cost such a dog its turn.
-fn shorten(day: Day, unreached: [Bool], edit additions: List<Addition>, position: Size) {
-  proved require tells_the_reach(day, unreached)
+fn shorten(day: Day, out_of_reach: [Bool], edit additions: List<Addition>, position: Size) {
+  proved require tells_the_reach(day, out_of_reach)
     and would_do(day, additions)
     and position < additions.size
   claim would_do(day, additions) and is_shortened(additions, old additions)
@@ -52,7 +54,7 @@ fn shorten(day: Day, unreached: [Bool], edit additions: List<Addition>, position
       more_would_do(day, rival, additions, additions.size)
     }
 
-    if skipped_with(day, additions) == unreached { enough = middle } else { low = middle + 1 }
+    if skipped_with(day, additions) == out_of_reach { enough = middle } else { low = middle + 1 }
     additions[position].minutes = enough
   }
 }
@@ -83,12 +85,12 @@ pub spec fn is_best(day: Day, ours: [Addition]) -> Bool {
 pub fn best_additions(day: Day) -> List<Addition> {
   claim is_best(day, result)
 
-  unreached = find_unreached(day)
-  var additions = best_stops(day, unreached)
-  spec at_their_longest = additions
+  out_of_reach = dogs_out_of_reach(day)
+  var additions = best_stops(day, out_of_reach)
+  spec at_their_fullest = additions
   for position in 0..day.stops.size {
     invariant every later in position..additions.size {
-      additions[later] == at_their_longest[later]
+      additions[later] == at_their_fullest[later]
     }
 
     invariant every rival: List<Addition> {
@@ -99,10 +101,10 @@ pub fn best_additions(day: Day) -> List<Addition> {
       }
     }
 
-    shorten(day, unreached, edit additions, position)
+    shorten(day, out_of_reach, edit additions, position)
   }
 
-  prove stops_in(additions) == stops_in(at_their_longest)
+  prove stops_in(additions) == stops_in(at_their_fullest)
   additions
 }
 

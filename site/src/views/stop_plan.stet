@@ -2,7 +2,9 @@
 import icons { Icon }
 import widgets/dialog
 import ../changes
-import ../rules/planner { Line, Plan, out_of_reach, plan_stops }
+import ../rules/planner { Line, Plan, plan_stops }
+import ../rules/positions { positions_of }
+import ../rules/reach { dogs_out_of_reach }
 import ../saving
 import ../today
 import ./wording { describe_loss, in_a_sentence }
@@ -81,7 +83,7 @@ view Details(plan: Plan) {
 }
 
 view OutOfReach() {
-  live dogs = out_of_reach(today.day).map(dog_at)
+  live dogs = positions_of(dogs_out_of_reach(today.day)).map(dog_at)
 
   if not @dogs.is_empty() {
     <p class="unreached">

@@ -15,7 +15,7 @@ fn open_plan(tab: BrowserTab) -> List<Text> {
 
 fn summary(tab: BrowserTab) -> Text { said(tab, ".stop-plan .summary") }
 
-fn unreached(tab: BrowserTab) -> Text { said(tab, ".unreached strong") }
+fn out_of_reach(tab: BrowserTab) -> Text { said(tab, ".unreached strong") }
 
 fn warning(tab: BrowserTab) -> Text { said(tab, ".stop-plan .cost") }
 
@@ -23,7 +23,7 @@ test "the sample round needs one stop, and no charging" {
   tab = open_tab("/")
   expect open_plan(tab) == ["New stop before Moose needed for Moose 0 min"]
   expect summary(tab) == "This makes 6 of 6 dogs safe, and adds 0 minutes plugged in."
-  expect unreached(tab) == "" and warning(tab) == ""
+  expect out_of_reach(tab) == "" and warning(tab) == ""
 }
 
 test "a plan comes true, and a minute less wouldn't do" {
@@ -109,10 +109,10 @@ test "a plan names a dog that's out of reach, and does the rest" {
     "New stop before Willow needed for Willow 0 min",
   ]
   expect summary(tab) == "This makes 5 of 6 dogs safe, and adds 0 minutes plugged in."
-  expect unreached(tab) == "Out of reach: Moose" and warning(tab) == ""
+  expect out_of_reach(tab) == "Out of reach: Moose" and warning(tab) == ""
   tab.click("Use this plan")
   expect score(tab) == "5/6" and headline(tab).starts_with("Moose")
-  expect open_plan(tab).is_empty() and unreached(tab) == "Out of reach: Moose"
+  expect open_plan(tab).is_empty() and out_of_reach(tab) == "Out of reach: Moose"
 }
 
 test "a plan warns of a dog that's safe now and wouldn't be" {
@@ -124,14 +124,16 @@ test "a plan warns of a dog that's safe now and wouldn't be" {
     "New stop before Willow needed for Willow 0 min",
   ]
   expect summary(tab) == "This makes 5 of 6 dogs safe, and adds 0 minutes plugged in."
-  expect unreached(tab) == "Out of reach: Olive" and warning(tab) == "Olive would no longer be safe"
+  expect out_of_reach(tab) == "Out of reach: Olive"
+    and warning(tab) == "Olive would no longer be safe"
 }
 
 test "with no plan it says so, and the refill is still suggested" {
   tab = open_sample_with([(:battery, 3900), (:mains, 0)])
   expect tab.texts(css(".suggestion")) == ["Refill before Willow makes 5 of 6 dogs safe"]
   expect open_plan(tab).is_empty() and said(tab, "dialog h2") == "There's no plan for this round"
-  expect unreached(tab) == "Out of reach: Olive and Willow" and not tab.is_visible("Use this plan")
+  expect out_of_reach(tab) == "Out of reach: Olive and Willow"
+    and not tab.is_visible("Use this plan")
 }
 
 test "thirty dogs get their plan, and those that share a name are numbered" {
