@@ -1,3 +1,4 @@
+// The whole page, and the claims that cover every control on it.
 import icons { Icon }
 import widgets/dialog
 import widgets/menus

@@ -1,7 +1,23 @@
 import test_tabs { BrowserTab, css, open_tab }
-import ./helpers { names }
+import ./helpers { answers, card, desktop, enter_figure, headline, names, reason, said, score }
 
 with test_tabs
+
+test "README.md's example runs as shown, from a first visit to a used plan" {
+  tab = desktop.open()
+  expect score(tab) == "4/6" and headline(tab) == "Moose is the first dog you couldn't finish"
+  tab.click(card("Moose"))
+  expect answers(tab).size == 3 and said(tab, ".sum h3").starts_with("Water to spare −45.6 L")
+  tab.click("Assumptions")
+  enter_figure(tab, "Battery size", "3900")
+  tab.click("Plan my stops")
+  expect said(tab, ".stop-plan .summary")
+    == "This makes 6 of 6 dogs safe, and adds 23 minutes plugged in."
+  expect said(tab, ".stop-plan li strong") == "New stop before Moose"
+  tab.click("Use this plan")
+  expect headline(tab) == "You can finish every dog and keep your reserve"
+  expect reason(tab).ends_with(" 523 Wh in the battery.")
+}
 
 test "the round and the assumptions start over separately" {
   tab = open_tab("/")
