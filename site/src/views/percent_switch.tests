@@ -61,7 +61,7 @@ test "the gauge, the labels and the ledger are in percent, and the rest stays in
   expect tab.texts(css(".reading[data-resource=fresh] .level")).last() == "116.5 L"
 }
 
-test "a reload keeps the switch, and it's no step to undo" {
+test "a reload keeps the switch, and it adds nothing to undo" {
   set_time_limit(120s)
   tab = open_in_percent([biscuit], [(:battery, 2400)])
   expect tab.is_disabled("Undo")
@@ -212,7 +212,7 @@ test "the longest figures stay inside the gauge, and clear of its vessel and the
   expect not tab.overflows_horizontally(css("html"))
 }
 
-test "another tab follows the switch, and keeps its steps to undo" {
+test "another tab follows the switch, and keeps its changes to undo" {
   (one, other) = (open_tab("/"), open_tab("/"))
   one.type("Sprayer flow", "20")
   other.click(switch)

@@ -28,7 +28,7 @@ test "scrolling the assumptions with a finger that lands on the sprayer's flow l
   expect tab.value("Sprayer flow") == "35"
 }
 
-test "a pinch or a tap on the sprayer's track leaves it alone, and a slide is one step" {
+test "a pinch or a tap on the sprayer's track leaves it alone, and one Undo takes back a slide" {
   set_time_limit(120s)
   tab = phone.open_assumptions()
   flow = "Sprayer flow"
